@@ -1,0 +1,58 @@
+// The lab as it's cabled and configured, and the rule for where a network can travel.
+// Networks, devices, ports and cables are known by their positions in the Lab's lists.
+
+// `id` is the number that the lab's ports use for the network, such as its VLAN ID.
+pub data Network { id: Int, label: Text = "" }
+
+pub data Port { device: Size, name: Text, allowed: Set<Int> }
+
+// The two ports that a cable joins.
+pub data Cable { from: Size, to: Size }
+
+pub data Lab {
+  title: Text = "",
+  networks: List<Network> = [],
+  devices: List<Text> = [],
+  ports: List<Port> = [],
+  cables: List<Cable> = [],
+}
+
+// What becomes of one network on one cable.
+pub type Passage = absent | whole | broken(Break)
+
+// The two ports that disagree about a network.
+pub data Break { allowed_at: Size, blocked_at: Size }
+
+pub fn Lab.allows(self, port: Size, network: Int) -> Bool { @ports[port].allowed.has(network) }
+
+pub fn Lab.passage(self, cable: Cable, network: Int) -> Passage {
+  spec from_allows = @ports[cable.from].allowed.has(network)
+  spec to_allows = @ports[cable.to].allowed.has(network)
+  claim (result is :whole) == (from_allows and to_allows)
+  claim (result is :broken(_)) == (from_allows != to_allows)
+
+  // A break never sends anyone to mend the wrong port.
+  claim if result is :broken(found) {
+    @ports[found.allowed_at].allowed.has(network)
+      and not @ports[found.blocked_at].allowed.has(network)
+      and [cable.from, cable.to].has(found.allowed_at)
+      and [cable.from, cable.to].has(found.blocked_at)
+  }
+
+  match (@allows(cable.from, network), @allows(cable.to, network)) {
+    (true, true) => :whole
+    (true, false) => :broken(Break { allowed_at: cable.from, blocked_at: cable.to })
+    (false, true) => :broken(Break { allowed_at: cable.to, blocked_at: cable.from })
+    (false, false) => :absent
+  }
+}
+
+// Lists every place where a network breaks, in the order of the cables.
+pub fn Lab.breaks(self, network: Int) -> List<Break> {
+  @cables.filter_map(cable => if @passage(cable, network) is :broken(found) { found } else { none })
+}
+
+// Returns a port's name as a cable line spells it, such as core:1.
+pub fn Lab.port_name(self, port: Size) -> Text {
+  "{@devices[@ports[port].device]}:{@ports[port].name}"
+}
