@@ -1,0 +1,161 @@
+// Reads a lab's description. README.md gives the format.
+import unicode
+import ./lab { Cable, Lab, Network, Port }
+
+pub data Mistake { line_number: Int, message: Text }
+
+table Keyword | usage: Str {
+  title       | "title TEXT"
+  network     | "network ID [LABEL]"
+  device      | "device NAME"
+  port        | "port NAME NETWORKS"
+  cable       | "cable DEVICE:PORT DEVICE:PORT"
+}
+
+data Line { number: Int, keyword: Keyword, words: List<Text> }
+
+fn Line.mistake(self, message: Str) -> Mistake { Mistake { line_number: @number, message } }
+
+fn Line.misuse(self) -> Mistake { @mistake("expected `{@keyword.usage}`") }
+
+// The lab so far, with indexes for the names that later lines refer to.
+type Reader {
+  lab: Lab = Lab {},
+  networks: Map<Int, Size> = Map(),
+  devices: Set<Text> = Set(),
+  ports: Map<Text, Size> = Map(),
+  cabled_on_line: Map<Size, Int> = Map(),
+}
+
+pub fn parse(source: [u8]) -> Lab {
+  lines = split_lines(source)
+  var reader = Reader {}
+
+  // There are three passes, so that a line can name something that's declared below it.
+  for line in lines {
+    if line.keyword is :network { reader.add_network(line) }
+  }
+
+  for line in lines {
+    match line.keyword {
+      :title => reader.set_title(line)
+      :device => reader.add_device(line)
+      :port => reader.add_port(line)
+      :network | :cable => {}
+    }
+  }
+
+  for line in lines {
+    if line.keyword is :cable { reader.add_cable(line) }
+  }
+
+  reader.lab
+}
+
+// Leaves out blank lines and comments. A comment starts at a word that begins with #.
+fn split_lines(source: [u8]) -> List<Line> {
+  var lines = List<Line>(), number = 0
+  for bytes in (source.strip_prefix("\u{feff}") else source).split('\n') {
+    number += 1
+    text = bytes.utf8() else fail Mistake { line_number: number, message: "this isn't UTF-8" }
+    all_words = unicode.words(text)
+    words = all_words[..all_words.find_where(word => word.starts_with("#")) else all_words.size]
+    first = words.first() else continue
+    keyword = Keyword.from_name(first) else fail Mistake {
+      line_number: number,
+      message: "expected title, network, device, port or cable, but found `{first}`",
+    }
+
+    lines.push(Line { number, keyword, words: words[1..].map(word => "{word}") })
+  }
+
+  lines
+}
+
+fn Reader.set_title(edit self, line: Line) {
+  if line.words.is_empty() { fail line.misuse() }
+  if not @lab.title.is_empty() { fail line.mistake("the lab already has a title") }
+  @lab.title = line.words.join(" ")
+}
+
+fn parse_id(line: Line, word: Str) -> Int {
+  word.parse_digits(10) else fail line.mistake("`{word}` isn't a network's ID, such as 10")
+}
+
+fn Reader.add_network(edit self, line: Line) {
+  id = parse_id(line, line.words.first() else fail line.misuse())
+  if @networks.has(id) { fail line.mistake("network {id} is declared twice") }
+  @networks[id] = @lab.networks.size
+  @lab.networks.push(Network { id, label: line.words[1..].join(" ") })
+}
+
+fn Reader.add_device(edit self, line: Line) {
+  [name] = line.words else fail line.misuse()
+  if name.has(':') { fail line.mistake("a device's name can't contain a colon") }
+  if @devices.has(name) { fail line.mistake("device {name} is declared twice") }
+  @devices.add(name)
+  @lab.devices.push(name)
+}
+
+fn Reader.add_port(edit self, line: Line) {
+  if @lab.devices.is_empty() { fail line.mistake("a port has to come after its device") }
+  name = line.words.first() else fail line.misuse()
+  items = line.words[1..]
+    .flat_map(word => word.split(',').map(item => "{item}"))
+    .filter(item => not item.is_empty())
+  if items.is_empty() { fail line.misuse() }
+
+  allowed = @allowed_networks(line, items)
+  port = @lab.ports.size
+  @lab.ports.push(Port { device: @lab.devices.size - 1, name, allowed })
+  full_name = @lab.port_name(port)
+  if @ports.has(full_name) { fail line.mistake("port {full_name} is declared twice") }
+  @ports[full_name] = port
+}
+
+fn Reader.allowed_networks(self, line: Line, items: [Text]) -> Set<Int> {
+  var allowed = Set<Int>()
+  if items == ["none"] { return allowed }
+  if items == ["all"] { return Set.of(@networks_between(0, Int.max_value())) }
+
+  for item in items {
+    if item == "all" or item == "none" { fail line.mistake("`{item}` has to stand alone") }
+    if item.cut('-') is (low, some(high)) and not low.is_empty() and not high.is_empty() {
+      in_range = @networks_between(parse_id(line, low), parse_id(line, high))
+      if in_range.is_empty() {
+        fail line.mistake("no network is declared in the range {item}")
+      }
+
+      allowed.extend(in_range)
+    } else {
+      id = parse_id(line, item)
+      allowed.add(@networks.get(id) else fail line.mistake("network {id} isn't declared"))
+    }
+  }
+
+  allowed
+}
+
+fn Reader.networks_between(self, low_id: Int, high_id: Int) -> List<Int> {
+  @networks.filter_map((id, network) => if low_id <= id <= high_id { Int(network) } else { none })
+}
+
+fn Reader.add_cable(edit self, line: Line) {
+  [from, to] = line.words else fail line.misuse()
+  if from == to { fail line.mistake("a cable needs two different ports") }
+  cable = Cable { from: @plug_in(line, from), to: @plug_in(line, to) }
+  @lab.cables.push(cable)
+}
+
+// Returns the port with this name, which no other cable can then use.
+fn Reader.plug_in(edit self, line: Line, name: Str) -> Size {
+  (device, some(_)) = name.cut(':') else fail line.misuse()
+  if not @devices.has(device) { fail line.mistake("device {device} isn't declared") }
+  port = @ports.get(name) else fail line.mistake("port {name} isn't declared")
+  if @cabled_on_line.get(port) is some(earlier) {
+    fail line.mistake("port {name} already has the cable on line {earlier}")
+  }
+
+  @cabled_on_line[port] = line.number
+  port
+}

@@ -1,0 +1,84 @@
+const sample = """
+  title Bench  #2 is left out
+  cable a:1 b:Gi1/0:2  # This comes before its ports.
+  device a
+    port 1 10, 25-4094
+    port spare none
+  device b
+    port Gi1/0:2 all
+  network 10 lights out
+  network 30
+  network 20
+  """
+
+test "reads every kind of line, in any order" {
+  expect parse(sample) == Lab {
+    title: "Bench",
+    networks: [Network { id: 10, label: "lights out" }, Network { id: 30 }, Network { id: 20 }],
+    devices: ["a", "b"],
+    ports: [
+      Port { device: 0, name: "1", allowed: Set.of([0, 1]) },
+      Port { device: 0, name: "spare", allowed: Set() },
+      Port { device: 1, name: "Gi1/0:2", allowed: Set.of([0, 1, 2]) },
+    ],
+    cables: [Cable { from: 0, to: 2 }],
+  }
+}
+
+test "a file from Windows reads the same" {
+  expect parse("\u{feff}" + sample.replace("\n", "\r\n")) == parse(sample)
+}
+
+test "a range includes both of its ends" {
+  lab = parse("network 1\nnetwork 2\nnetwork 3\nnetwork 4\ndevice a\nport 1 2-3")
+  expect lab.ports[0].allowed == Set.of([1, 2])
+}
+
+expect parse("") == Lab {}
+
+test "a mistake is refused with its line number" {
+  start = "network 10\ndevice a\nport 1 10\nport 2 10\nport 3 10\ncable a:1 a:2\ntitle t\n"
+  (line, message) = each(
+    ("switch b", "expected title, network, device, port or cable, but found `switch`"),
+    ("title", "expected `title TEXT`"),
+    ("title u", "the lab already has a title"),
+    ("network", "expected `network ID [LABEL]`"),
+    ("network red", "`red` isn't a network's ID, such as 10"),
+    ("network 99999999999999999999", "`99999999999999999999` isn't a network's ID, such as 10"),
+    ("network 010", "network 10 is declared twice"),
+    ("device b c", "expected `device NAME`"),
+    ("device b:c", "a device's name can't contain a colon"),
+    ("device a", "device a is declared twice"),
+    ("port 4", "expected `port NAME NETWORKS`"),
+    ("port 4 ,", "expected `port NAME NETWORKS`"),
+    ("port 1 10", "port a:1 is declared twice"),
+    ("port 4 11", "network 11 isn't declared"),
+    ("port 4 -10", "`-10` isn't a network's ID, such as 10"),
+    ("port 4 20-5", "no network is declared in the range 20-5"),
+    ("port 4 10 none", "`none` has to stand alone"),
+    ("cable a:3", "expected `cable DEVICE:PORT DEVICE:PORT`"),
+    ("cable a:3 a", "expected `cable DEVICE:PORT DEVICE:PORT`"),
+    ("cable a:3 b:1", "device b isn't declared"),
+    ("cable a:3 a:4", "port a:4 isn't declared"),
+    ("cable a:3 a:3", "a cable needs two different ports"),
+    ("cable a:3 a:2", "port a:2 already has the cable on line 6"),
+  )
+
+  expect parse("{start}{line}") fails Mistake { line_number: 8, message }
+}
+
+expect parse("port 1 none") fails Mistake {
+  line_number: 1,
+  message: "a port has to come after its device",
+}
+
+expect parse([10, 255]) fails Mistake { line_number: 2, message: "this isn't UTF-8" }
+
+test "a damaged file gives a lab, or a mistake on one of its lines" (position: u16, byte: u8?) {
+  var source = copy sample.bytes
+  at = Int(position) % source.size
+  if byte is some(new_byte) { source[at] = new_byte } else { source.truncate(at) }
+  _ = parse(source) catch mistake {
+    expect 1 <= mistake.line_number <= source.split('\n').count()
+  }
+}
