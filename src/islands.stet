@@ -1,0 +1,99 @@
+// Works out where a network can travel, and so which islands it forms.
+import ./lab { Lab }
+
+// The device that has this port, provided that the port allows the network.
+spec fn open_end(lab: Lab, port: Size, network: Int) -> Size? {
+  found = try lab.ports.get(port)
+  if found.allowed.has(network) { found.device } else { none }
+}
+
+// Whether the network can get from device a to device b over the lab's first `count` cables. It
+// either does without the last of those, or crosses it once, in one direction or the other.
+spec fn can_travel(lab: Lab, network: Int, count: Int, a: Int, b: Int) -> Bool {
+  cable = lab.cables.get(count - 1) else return a == b
+  can_travel(lab, network, count - 1, a, b)
+    or (open_end(lab, cable.from, network) is some(near)
+      and open_end(lab, cable.to, network) is some(far)
+      and ((can_travel(lab, network, count - 1, a, near)
+          and can_travel(lab, network, count - 1, far, b))
+        or (can_travel(lab, network, count - 1, a, far)
+          and can_travel(lab, network, count - 1, near, b))))
+}
+
+// Every island has exactly one first device, so counting those counts the islands.
+spec fn is_first_of_island(lab: Lab, network: Int, device: Int) -> Bool {
+  (any port in lab.ports { port.device == device and port.allowed.has(network) })
+    and every earlier in 0..device {
+      not can_travel(lab, network, lab.cables.size, earlier, device)
+    }
+}
+
+// For each device, returns the first device that the network can travel to from there.
+fn first_reachable(lab: Lab, network: Int) -> List<Int> {
+  spec size = lab.devices.size
+  claim result.size == size
+  claim every a in 0..size { 0 <= result[a] <= a and result[result[a]] == result[a] }
+  claim every a in 0..size {
+    every b in 0..size {
+      (result[a] == result[b]) == can_travel(lab, network, lab.cables.size, a, b)
+    }
+  }
+
+  var firsts = List.filled_by(lab.devices.size, device => Int(device))
+  for done, cable in lab.cables {
+    invariant firsts.size == size
+    invariant every a in 0..size { 0 <= firsts[a] <= a and firsts[firsts[a]] == firsts[a] }
+    invariant every a in 0..size {
+      every b in 0..size {
+        (firsts[a] == firsts[b]) == can_travel(lab, network, done, a, b)
+      }
+    }
+
+    if lab.passage(cable, network) is :whole {
+      near = firsts[lab.ports[cable.from].device]
+      far = firsts[lab.ports[cable.to].device]
+      if near != far {
+        firsts = firsts.map(first => if first == max(near, far) { min(near, far) } else { first })
+      }
+    }
+  }
+
+  firsts
+}
+
+// Says for each device whether any of its ports allows the network.
+fn members(lab: Lab, network: Int) -> List<Bool> {
+  claim result.size == lab.devices.size
+  claim every device in 0..result.size {
+    result[device] == any port in lab.ports { port.device == device and port.allowed.has(network) }
+  }
+
+  var is_member = List.filled(lab.devices.size, false)
+  for port in lab.ports {
+    if port.allowed.has(network) { is_member[port.device] = true }
+  }
+
+  is_member
+}
+
+// Returns the devices of each island.
+pub fn islands(lab: Lab, network: Int) -> List<List<Int>> {
+  claim result.size
+    == range_list(0, lab.devices.size).count(device => is_first_of_island(lab, network, device))
+
+  // An island holds all the devices that the network can travel to from there, and no others.
+  claim every island in result {
+    every a in island {
+      every b in 0..lab.devices.size {
+        island.has(b) == can_travel(lab, network, lab.cables.size, a, b)
+      }
+    }
+  }
+
+  firsts = first_reachable(lab, network)
+  is_member = members(lab, network)
+  devices = List.filled_by(lab.devices.size, device => Int(device))
+  devices
+    .filter(device => is_member[device] and firsts[device] == device)
+    .map(first => devices.filter(device => firsts[device] == first))
+}
