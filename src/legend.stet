@@ -1,0 +1,94 @@
+// Draws the legend, which gives each network's number of islands and says where it breaks.
+import markup
+import unicode/wrapping
+import ./islands { islands }
+import ./lab { Break, Lab }
+import ./style { Font }
+
+const entry_height = 26
+const detail_height = 16
+const detail_width = 640.0
+const swatch_overhang = 14
+const column_gap = 24
+
+// A drawing whose top left corner is at (0, 0).
+pub data Figure { markup: Html, width: Int, height: Int }
+
+data Entry { island_count: Int, details: List<Detail> }
+data Detail { text: Text, is_break: Bool = false }
+
+fn entry_for(lab: Lab, network: Int) -> Entry {
+  found = islands(lab, network)
+  var details = List<Detail>()
+  if found.size > 1 {
+    for index, island in found {
+      names = island.map(device => lab.devices[device]).join(", ")
+      lines = wrapping.at_spaces(
+        "island {index + 1}: {names}",
+        detail_width,
+        line => F64(Font.note.width_of(line)),
+      )
+
+      for text in lines { details.push(Detail { text }) }
+    }
+  }
+
+  for place in lab.breaks(network) {
+    details.push(Detail { text: describe_break(lab, place), is_break: true })
+  }
+
+  Entry { island_count: found.size, details }
+}
+
+pub fn describe_break(lab: Lab, place: Break) -> Text {
+  "blocked at {lab.port_name(place.blocked_at)}, but allowed at {lab.port_name(place.allowed_at)}"
+}
+
+fn Entry.count_text(self) -> Text {
+  "{@island_count} island{if @island_count == 1 { "" } else { "s" }}"
+}
+
+pub fn draw(lab: Lab) -> Figure {
+  entries = List.filled_by(lab.networks.size, network => entry_for(lab, network))
+  tag_width = lab.networks.map(network => style.tag_width(network.id)).max() else 0
+  swatch_width = tag_width + 2 * swatch_overhang
+  label_x = swatch_width + column_gap / 2
+  count_x = label_x + widest(:name, lab.networks.map(network => network.label)) + column_gap
+  detail_x = count_x + widest(:name, entries.map(entry => entry.count_text())) + column_gap
+  details = entries.flat_map(entry => entry.details.map(detail => detail.text))
+  width = detail_x + column_gap + widest(:note, details)
+
+  var parts = List<Html>(), top = 0
+  for index, entry in entries {
+    network = lab.networks[index]
+    color = style.network_color(index)
+    y = top + entry_height / 2
+    count_class = if entry.island_count > 1 { "name alert" } else { "name" }
+    parts.push("""
+      <g class="entry"><path class="rule" d="M0 {top}H{width}"/>
+      <path class="strand" stroke="{color}" d="M0 {y}H{swatch_width}"/>
+      {style.tag(network.id, color, swatch_width / 2, y, tag_width)}
+      <text class="name" x="{label_x}" y="{y + 5}">{network.label}</text>
+      <text class="{count_class}" x="{count_x}" y="{y + 5}">{entry.count_text()}</text>
+      {draw_details(entry.details, detail_x, y)}</g>
+
+      """)
+    top += entry_height + detail_height * max(entry.details.size - 1, 0)
+  }
+
+  Figure { markup: "{parts}", width, height: top }
+}
+
+fn draw_details(details: [Detail], left: Int, first_y: Int) -> List<Html> {
+  var parts = List<Html>()
+  for index, detail in details {
+    y = first_y + index * detail_height
+    if detail.is_break { parts.push(style.cross(left + 4, y)) }
+    x = if detail.is_break { left + 14 } else { left }
+    parts.push("<text class=\"note\" x=\"{x}\" y=\"{y + 4}\">{detail.text}</text>\n")
+  }
+
+  parts
+}
+
+fn widest(font: Font, texts: [Text]) -> Int { texts.map(text => font.width_of(text)).max() else 0 }

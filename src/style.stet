@@ -1,0 +1,56 @@
+// The colors and lettering that the diagram and its legend share. Sizes are in pixels.
+import colors
+import markup
+import math { tau }
+import unicode
+
+pub const stylesheet: Html = embed "stylesheet.html"
+
+// These have to match the stylesheet.
+pub table Font | size: Int {
+  title        | 20
+  name         | 14
+  note         | 11
+  tag          | 9
+}
+
+// All lettering is monospaced, and such a font's characters are about 0.6 of its size wide.
+pub fn Font.width_of(self, text: Str) -> Int {
+  (unicode.display_width(text) * @size * 61).ceil_div(100)
+}
+
+// These are dark enough for white lettering. None is red, which is kept for breaks.
+const first_colors: List<Text> = [
+  "#1f6fd0", "#e07b00", "#169350", "#8a45c9", "#0099ad", "#d1429a",
+  "#8a5a2b", "#7d9400", "#26357f", "#5f6f7d", "#b89500", "#0b5d52",
+]
+
+pub fn network_color(network: Int) -> Text {
+  if network < first_colors.size { return first_colors[network] }
+
+  // Steps of the golden ratio spread any number of hues evenly, over the part that isn't red.
+  steps = F64(network) * 0.618034
+  hue = (0.17 + 0.78 * (steps - steps.floor())) * tau
+  color = colors.oklab(0.46 + 0.08 * F64(network % 3), 0.13 * hue.cos(), 0.13 * hue.sin())
+  "#{Int(color.rgba >> 8).hex(6)}"
+}
+
+pub fn tag_width(id: Int) -> Int { Font.tag.width_of("{id}") + 8 }
+
+// Draws a network's ID on its color, centered on (x, y).
+pub fn tag(id: Int, color: Str, x: Int, y: Int, width: Int) -> Html {
+  """
+    <rect x="{x - width / 2}" y="{y - 5}" width="{width}" height="10" rx="3" fill="{color}"/><text class="tag" x="{x}" y="{y + 3}">{id}</text>
+    """
+}
+
+// Draws the red cross that marks a break, centered on (x, y).
+pub fn cross(x: Int, y: Int) -> Html {
+  "<path class=\"cross\" d=\"M{x - 4} {y - 4}l8 8m0 -8l-8 8\"/>"
+}
+
+test "the first hundred networks all have different colors" {
+  expect Set.of(List.filled_by(100, network => network_color(network))).size == 100
+}
+
+expect Font.name.width_of("交换机") == Font.name.width_of("switch")

@@ -1,0 +1,11 @@
+<style>
+text { font-family: "DejaVu Sans Mono", Menlo, Consolas, monospace; fill: #1e2733 }
+.title { font-size: 20px; font-weight: bold }
+.name { font-size: 14px }
+.note { font-size: 11px; fill: #566273 }
+.tag { font-size: 9px; font-weight: bold; fill: #fff; text-anchor: middle }
+.alert { fill: #d11a1a; font-weight: bold }
+.strand { fill: none; stroke-width: 4 }
+.cross { fill: none; stroke: #d11a1a; stroke-width: 2.5; stroke-linecap: round }
+.rule { stroke: #dde2e8 }
+</style>
