@@ -56,3 +56,34 @@ pub fn Lab.breaks(self, network: Int) -> List<Break> {
 pub fn Lab.port_name(self, port: Size) -> Text {
   "{@devices[@ports[port].device]}:{@ports[port].name}"
 }
+
+// For each port, returns the port at the other end of its cable, if it has one.
+pub fn Lab.peers(self) -> List<Size?> {
+  var peers = List<Size?>.filled(@ports.size, none)
+  for cable in @cables {
+    peers[cable.from] = cable.to
+    peers[cable.to] = cable.from
+  }
+
+  peers
+}
+
+// The networks that have a strand, whole or broken, between two ports. For a port with no cable,
+// pass it as both.
+pub fn Lab.networks_between(self, from: Size, to: Size) -> List<Int> {
+  require from < @ports.size, to < @ports.size
+  claim every network: Int {
+    result.has(network)
+      == (0 <= network < @networks.size
+        and (@ports[from].allowed.has(network) or @ports[to].allowed.has(network)))
+  }
+
+  claim every i in 1..result.size { result[i - 1] < result[i] }
+
+  var found = List<Int>()
+  for network in 0..@networks.size {
+    if @allows(from, network) or @allows(to, network) { found.push(network) }
+  }
+
+  found
+}

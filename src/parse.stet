@@ -116,12 +116,12 @@ fn Reader.add_port(edit self, line: Line) {
 fn Reader.allowed_networks(self, line: Line, items: [Text]) -> Set<Int> {
   var allowed = Set<Int>()
   if items == ["none"] { return allowed }
-  if items == ["all"] { return Set.of(@networks_between(0, Int.max_value())) }
+  if items == ["all"] { return Set.of(@networks_in_range(0, Int.max_value())) }
 
   for item in items {
     if item == "all" or item == "none" { fail line.mistake("`{item}` has to stand alone") }
     if item.cut('-') is (low, some(high)) and not low.is_empty() and not high.is_empty() {
-      in_range = @networks_between(parse_id(line, low), parse_id(line, high))
+      in_range = @networks_in_range(parse_id(line, low), parse_id(line, high))
       if in_range.is_empty() {
         fail line.mistake("no network is declared in the range {item}")
       }
@@ -136,7 +136,7 @@ fn Reader.allowed_networks(self, line: Line, items: [Text]) -> Set<Int> {
   allowed
 }
 
-fn Reader.networks_between(self, low_id: Int, high_id: Int) -> List<Int> {
+fn Reader.networks_in_range(self, low_id: Int, high_id: Int) -> List<Int> {
   @networks.filter_map((id, network) => if low_id <= id <= high_id { Int(network) } else { none })
 }
 
