@@ -50,7 +50,7 @@ fn Entry.count_text(self) -> Text {
 
 pub fn draw(lab: Lab) -> Figure {
   entries = List.filled_by(lab.networks.size, network => entry_for(lab, network))
-  tag_width = lab.networks.map(network => style.tag_width(network.id)).max() else 0
+  tag_width = style.tag_width_in(lab)
   swatch_width = tag_width + 2 * swatch_overhang
   label_x = swatch_width + column_gap / 2
   count_x = label_x + widest(:name, lab.networks.map(network => network.label)) + column_gap

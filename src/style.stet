@@ -3,6 +3,7 @@ import colors
 import markup
 import math { tau }
 import unicode
+import ./lab { Lab }
 
 pub const stylesheet: Html = embed "stylesheet.html"
 
@@ -35,7 +36,10 @@ pub fn network_color(network: Int) -> Text {
   "#{Int(color.rgba >> 8).hex(6)}"
 }
 
-pub fn tag_width(id: Int) -> Int { Font.tag.width_of("{id}") + 8 }
+// All of a lab's tags are as wide as its longest ID needs.
+pub fn tag_width_in(lab: Lab) -> Int {
+  Font.tag.width_of("{lab.networks.map(network => network.id).max() else 0}") + 8
+}
 
 // Draws a network's ID on its color, centered on (x, y).
 pub fn tag(id: Int, color: Str, x: Int, y: Int, width: Int) -> Html {
