@@ -3,16 +3,13 @@ import markup
 import unicode/wrapping
 import ./islands { islands }
 import ./lab { Break, Lab }
-import ./style { Font }
+import ./style { Figure, Font }
 
 const entry_height = 26
 const detail_height = 16
 const detail_width = 640.0
 const swatch_overhang = 14
 const column_gap = 24
-
-// A drawing whose top left corner is at (0, 0).
-pub data Figure { markup: Html, width: Int, height: Int }
 
 data Entry { island_count: Int, details: List<Detail> }
 data Detail { text: Text, is_break: Bool = false }
@@ -40,7 +37,7 @@ fn entry_for(lab: Lab, network: Int) -> Entry {
   Entry { island_count: found.size, details }
 }
 
-pub fn describe_break(lab: Lab, place: Break) -> Text {
+fn describe_break(lab: Lab, place: Break) -> Text {
   "blocked at {lab.port_name(place.blocked_at)}, but allowed at {lab.port_name(place.allowed_at)}"
 }
 
@@ -83,8 +80,8 @@ fn draw_details(details: [Detail], left: Int, first_y: Int) -> List<Html> {
   var parts = List<Html>()
   for index, detail in details {
     y = first_y + index * detail_height
-    if detail.is_break { parts.push(style.cross(left + 4, y)) }
-    x = if detail.is_break { left + 14 } else { left }
+    if detail.is_break { parts.push(style.break_mark(left + 5, y)) }
+    x = if detail.is_break { left + 16 } else { left }
     parts.push("<text class=\"note\" x=\"{x}\" y=\"{y + 4}\">{detail.text}</text>\n")
   }
 

@@ -7,6 +7,9 @@ import ./lab { Lab }
 
 pub const stylesheet: Html = embed "stylesheet.html"
 
+// A drawing whose top left corner is at (0, 0).
+pub data Figure { markup: Html, width: Int, height: Int }
+
 // These have to match the stylesheet.
 pub table Font | size: Int {
   title        | 20
@@ -49,8 +52,13 @@ pub fn tag(id: Int, color: Str, x: Int, y: Int, width: Int) -> Html {
 }
 
 // Draws the red cross that marks a break, centered on (x, y).
-pub fn cross(x: Int, y: Int) -> Html {
+pub fn break_mark(x: Int, y: Int) -> Html {
   "<path class=\"cross\" d=\"M{x - 4} {y - 4}l8 8m0 -8l-8 8\"/>"
+}
+
+// Draws the dot that shows where a strand forks, so that it isn't taken for a crossing.
+pub fn fork(x: Int, y: Int, color: Str) -> Html {
+  "<circle cx=\"{x}\" cy=\"{y}\" r=\"4.5\" fill=\"{color}\"/>"
 }
 
 test "the first hundred networks all have different colors" {

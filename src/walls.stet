@@ -23,7 +23,10 @@ pub data Socket { side: Side = :right, top: Int = 0, height: Int, peer: Size? }
 
 pub fn Socket.middle(self) -> Int { @top + @height / 2 }
 
-pub fn Socket.lane_y(self, lane: Int) -> Int { @top + lane * lane_height + lane_height / 2 }
+// How far the middle of a lane is below the top of its port.
+pub fn lane_middle(lane: Int) -> Int { lane * lane_height + lane_height / 2 }
+
+pub fn Socket.lane_y(self, lane: Int) -> Int { @top + lane_middle(lane) }
 
 pub data Walls { sockets: List<Socket>, by_device: List<[List<Int>; 2]> }
 
