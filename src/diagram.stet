@@ -5,6 +5,7 @@ import ./harness { Harness }
 import ./interior { Interior }
 import ./lab { Break, Cable, Lab }
 import ./layout { Layout, Plan }
+import ./ordering
 import ./placement
 import ./style { Figure, Font }
 import ./walls { Side }
@@ -19,7 +20,7 @@ type Scene { plan: Plan, harness: read Harness, layout: Layout, tag_width: Int }
 pub fn draw(lab: Lab) -> Figure {
   places = placement.place(lab)
   device_walls = walls.arrange(lab, places)
-  harness = Harness(lab, device_walls)
+  harness = ordering.order_strands(lab, places, device_walls)
   interiors =
     List.filled_by(lab.devices.size, device => Interior(lab, device_walls, harness, device))
 

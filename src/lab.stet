@@ -57,6 +57,17 @@ pub fn Lab.port_name(self, port: Size) -> Text {
   "{@devices[@ports[port].device]}:{@ports[port].name}"
 }
 
+// For each network, returns the first one that's allowed on exactly the same ports.
+pub fn Lab.first_twins(self) -> List<Int> {
+  var footprints = List.filled(@networks.size, List<Int>())
+  for index, port in @ports {
+    for network in port.allowed { footprints[network].push(index) }
+  }
+
+  var firsts = Map<List<Int>, Int>()
+  List.filled_by(footprints.size, network => firsts.get_or_insert(footprints[network], network))
+}
+
 // For each port, returns the port at the other end of its cable, if it has one.
 pub fn Lab.peers(self) -> List<Size?> {
   var peers = List<Size?>.filled(@ports.size, none)

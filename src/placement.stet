@@ -105,12 +105,12 @@ fn Placement.sweep(edit self, neighbors: [List<Int>]) {
 
 fn Placement.sort_toward(edit self, column: Int, fixed_column: Int, neighbors: [List<Int>]) {
   scale = F64(@columns[fixed_column].size) / F64(@columns[column].size)
-  order = @columns[column].sorted_by(device => {
+  wished_rows = @columns[column].map(device => {
     rows = @rows_in(fixed_column, neighbors[device])
     if rows.is_empty() { F64(@spots[device].row) * scale } else { F64(rows.sum()) / F64(rows.size) }
   })
 
-  @columns[column] = order
+  @columns[column].sort_by(device => wished_rows[@spots[device].row])
   @update_spots(column)
 }
 

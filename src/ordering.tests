@@ -1,0 +1,82 @@
+import ./placement { place }
+import ./sample_labs { Parts, lab_of }
+import ./walls { arrange }
+
+fn ordered(lab: Lab) -> Harness {
+  placement = place(lab)
+  order_strands(lab, placement, arrange(lab, placement))
+}
+
+fn crossings_in(lab: Lab, harness: Harness) -> Int {
+  walls = arrange(lab, place(lab))
+  var total = 0
+  for device in 0..lab.devices.size {
+    wires =
+      wiring.routes(lab, walls, device).map((network, route) => route.wire(network, walls, harness))
+    for index, wire in wires {
+      total += wires[..index].sum(other => wiring.crossings(wire, other))
+    }
+  }
+
+  total
+}
+
+test "strands that leave together lie together, from the start of their path" {
+  lab = lab_of([
+    :trunk(0, 1, 0b1111),
+    :trunk(1, 2, 0b1111),
+    :trunk(2, 3, 0b1111),
+    :trunk(3, 4, 0b1010),
+    :trunk(3, 5, 0b0101),
+  ])
+
+  harness = ordered(lab)
+  expect [0, 2, 4].all(port => harness.lanes(port) == [1, 3, 0, 2])
+  expect crossings_in(lab, harness) == 0
+}
+
+test "strands that join are ordered by where they came from" {
+  lab = lab_of([
+    :trunk(0, 1, 0b1010),
+    :trunk(0, 1, 0b0101),
+    :trunk(1, 2, 0b1111),
+    :trunk(2, 3, 0b1111),
+  ])
+  expect crossings_in(lab, ordered(lab)) == 0
+}
+
+test "strands that have to change sides cross just once" {
+  lab = lab_of([
+    :trunk(0, 1, 0b01),
+    :trunk(0, 1, 0b10),
+    :trunk(1, 2, 0b11),
+    :trunk(2, 3, 0b11),
+    :trunk(3, 4, 0b10),
+    :trunk(3, 5, 0b01),
+  ])
+
+  expect crossings_in(lab, ordered(lab)) == 1
+}
+
+test "strands don't cross on their way around a loop" {
+  lab = lab_of([:trunk(0, 1, 0b111), :trunk(1, 2, 0b111), :trunk(2, 0, 0b111)])
+  expect crossings_in(lab, ordered(lab)) == 0
+}
+
+test "networks that the same ports allow are side by side in every cable" (parts: Parts) {
+  var lab = lab_of(parts)
+  lab.networks.push(lab.networks[0])
+  twin = lab.networks.size - 1
+  for edit port in lab.ports {
+    if port.allowed.has(0) { port.allowed.add(twin) }
+  }
+
+  footprints = List.filled_by(lab.networks.size, n => lab.ports.map(port => port.allowed.has(n)))
+  for ribbon in ordered(lab).ribbons {
+    runs = ribbon.networks
+      .map(network => footprints[network])
+      .chunks_by(ports => ports)
+      .map(run => run[0])
+    expect Set.of(runs).size == runs.size
+  }
+}
