@@ -46,15 +46,15 @@ fn comb_wall(
   for port in walls.ports(device, side) { comb(edit harness, walls, routes, port) }
 }
 
-// Sorts a port's strands by where they go in its device. Those with the same `exits` end up side by
-// side, in the order that they have at one of those exits.
-data Destination { mean_bearing: F64, exits: List<Int>, lane_bearing: Int }
+// Sorts a port's strands by where they go in its device. Those of one group end up side by
+// side, in the order that they have at one of their exits.
+data Destination { mean_bearing: F64, group: Int, lane_bearing: Int }
 
 Destination is Ordered
 
 fn comb(edit harness: Harness, walls: Walls, routes: Map<Int, Route>, port: Int) {
   var destinations = Map<Int, Destination>()
-  var previous = Destination { mean_bearing: -F64.infinity(), exits: [], lane_bearing: 0 }
+  var previous = Destination { mean_bearing: -F64.infinity(), group: 0, lane_bearing: 0 }
   for network in harness.lanes(port) {
     // A strand that ends at this port crosses nothing here, so it follows the one above it.
     previous = destination(harness, walls, routes, port, network)
@@ -73,16 +73,15 @@ fn destination(
   network: Int,
 ) -> Destination? {
   route = try routes.get(network)
-  ports = route.ports()
-  if not ports.has(port) { return none }
+  if not route.goes_on_from(port) { return none }
 
-  exits = ports.filter(other => other != port)
-  guide = route.branches[Int(walls.sockets[port].side.opposite())].trunk else try exits.first()
+  exits = route.ports().filter(other => other != port)
+  guide = route.branches[Int(walls.sockets[port].side.opposite())].trunk else exits[0]
   guide_y = walls.sockets[guide].lane_y(harness.lane_of(guide, network))
   total = exits.sum(exit => bearing(walls, port, exit, walls.sockets[exit].middle()))
   Destination {
     mean_bearing: F64(total) / F64(exits.size),
-    exits,
+    group: route.group,
     lane_bearing: bearing(walls, port, guide, guide_y),
   }
 }

@@ -80,3 +80,33 @@ test "networks that the same ports allow are side by side in every cable" (parts
     expect Set.of(runs).size == runs.size
   }
 }
+
+// For each lane of a port, the other ports of its device that the strand goes on to.
+fn exits_by_lane(lab: Lab, harness: Harness, port: Int) -> List<List<Int>> {
+  harness.lanes(port).map(network => {
+    List.filled_by(lab.ports.size, other => Int(other)).filter(other => {
+      other != port
+        and lab.ports[other].device == lab.ports[port].device
+        and lab.allows(port, network)
+        and lab.allows(other, network)
+    })
+  })
+}
+
+// Both ends can't always have their way, since a cable has one order.
+test "strands that leave by the same ports are side by side, at one end of a cable at least" (
+  parts: Parts,
+) {
+  lab = lab_of(parts)
+  harness = ordered(lab)
+  for ribbon in harness.ribbons {
+    runs_at_ends = [ribbon.from, ribbon.to].map(port => {
+      runs = exits_by_lane(lab, harness, port).chunks_by(exits => exits).map(run => run[0])
+      runs.filter(exits => not exits.is_empty())
+    })
+
+    // An end where every strand stops doesn't count.
+    expect runs_at_ends.all(runs => runs.is_empty())
+      or runs_at_ends.any(runs => not runs.is_empty() and Set.of(runs).size == runs.size)
+  }
+}

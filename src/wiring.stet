@@ -13,10 +13,16 @@ import ./walls { Side, Walls }
 // The ports on one wall that allow a network, from top to bottom, and the one that the trunk meets.
 pub data Branch { ports: List<Int> = [], trunk: Int? = none }
 
-// A network's way through a device. It doesn't depend on the order of the strands.
-pub data Route { branches: [Branch; 2] = [Branch {}, Branch {}] }
+// A network's way through a device. It doesn't depend on the order of the strands. Networks that
+// use the same ports of the device leave it together, and have the same `group`.
+pub data Route { branches: [Branch; 2] = [Branch {}, Branch {}], group: Int = 0 }
 
 pub fn Route.ports(self) -> List<Int> { @branches[0].ports + @branches[1].ports }
+
+// Whether the network comes in at this port and goes on to another.
+pub fn Route.goes_on_from(self, port: Int) -> Bool {
+  @branches.any(branch => branch.ports.has(port)) and @branches.sum(branch => branch.ports.size) > 1
+}
 
 // Returns the route of each network that the device has.
 pub fn routes(lab: Lab, walls: Walls, device: Int) -> Map<Int, Route> {
@@ -28,25 +34,24 @@ pub fn routes(lab: Lab, walls: Walls, device: Int) -> Map<Int, Route> {
     }
   }
 
-  for _, edit route in found { route.choose_trunk(walls) }
+  var groups = Map<List<Int>, Int>()
+  for _, edit route in found {
+    route.choose_trunk(walls)
+    route.group = groups.get_or_insert(route.ports(), groups.size)
+  }
+
   found
 }
 
-// The trunk joins the two ports that are most nearly level.
+// On each wall, the trunk meets the port that has the most lanes, and then the one nearest the
+// middle. Networks that share ports tend to choose the same ones, and so cross the device together.
 fn Route.choose_trunk(edit self, walls: Walls) {
-  var least_rise = Int.max_value()
-  for left in copy @branches[0].ports {
-    right = @branches[1].ports.min_by(port => rise(walls, left, port)) else return
-    if rise(walls, left, right) < least_rise {
-      least_rise = rise(walls, left, right)
-      @branches[0].trunk = left
-      @branches[1].trunk = right
-    }
+  if @branches.any(branch => branch.ports.is_empty()) { return }
+  for edit branch in @branches {
+    branch.trunk = branch.ports.min_by(port => {
+      (-walls.sockets[port].height, walls.sockets[port].middle().abs())
+    })
   }
-}
-
-fn rise(walls: Walls, left: Int, right: Int) -> Int {
-  (walls.sockets[left].middle() - walls.sockets[right].middle()).abs()
 }
 
 // A Branch with its lanes filled in. Each y is measured from the middle of the wall. `spread` is
