@@ -3,6 +3,7 @@
 import ./harness { Harness }
 import ./lab { Lab }
 import ./placement { Placement }
+import ./untangling
 import ./walls { Side, Walls }
 import ./wiring { Route }
 
@@ -33,6 +34,7 @@ pub fn order_strands(lab: Lab, placement: Placement, walls: Walls) -> Harness {
     }
   }
 
+  untangling.untangle(edit harness, lab, walls, routes, twins)
   harness
 }
 

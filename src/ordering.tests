@@ -1,3 +1,4 @@
+import ./measures { crossings_in, runs_of_exits }
 import ./placement { place }
 import ./sample_labs { Parts, lab_of }
 import ./walls { arrange }
@@ -5,20 +6,6 @@ import ./walls { arrange }
 fn ordered(lab: Lab) -> Harness {
   placement = place(lab)
   order_strands(lab, placement, arrange(lab, placement))
-}
-
-fn crossings_in(lab: Lab, harness: Harness) -> Int {
-  walls = arrange(lab, place(lab))
-  var total = 0
-  for device in 0..lab.devices.size {
-    wires =
-      wiring.routes(lab, walls, device).map((network, route) => route.wire(network, walls, harness))
-    for index, wire in wires {
-      total += wires[..index].sum(other => wiring.crossings(wire, other))
-    }
-  }
-
-  total
 }
 
 test "strands that leave together lie together, from the start of their path" {
@@ -81,18 +68,6 @@ test "networks that the same ports allow are side by side in every cable" (parts
   }
 }
 
-// For each lane of a port, the other ports of its device that the strand goes on to.
-fn exits_by_lane(lab: Lab, harness: Harness, port: Int) -> List<List<Int>> {
-  harness.lanes(port).map(network => {
-    List.filled_by(lab.ports.size, other => Int(other)).filter(other => {
-      other != port
-        and lab.ports[other].device == lab.ports[port].device
-        and lab.allows(port, network)
-        and lab.allows(other, network)
-    })
-  })
-}
-
 // Both ends can't always have their way, since a cable has one order.
 test "strands that leave by the same ports are side by side, at one end of a cable at least" (
   parts: Parts,
@@ -100,10 +75,7 @@ test "strands that leave by the same ports are side by side, at one end of a cab
   lab = lab_of(parts)
   harness = ordered(lab)
   for ribbon in harness.ribbons {
-    runs_at_ends = [ribbon.from, ribbon.to].map(port => {
-      runs = exits_by_lane(lab, harness, port).chunks_by(exits => exits).map(run => run[0])
-      runs.filter(exits => not exits.is_empty())
-    })
+    runs_at_ends = [ribbon.from, ribbon.to].map(port => runs_of_exits(lab, harness, port))
 
     // An end where every strand stops doesn't count.
     expect runs_at_ends.all(runs => runs.is_empty())
