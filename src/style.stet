@@ -39,9 +39,11 @@ pub fn network_color(network: Int) -> Text {
   "#{Int(color.rgba >> 8).hex(6)}"
 }
 
-// All of a lab's tags are as wide as its longest ID needs.
+// All of a lab's tags are as wide as its longest ID needs. The width is even, so that a tag can be
+// centered on a wall.
 pub fn tag_width_in(lab: Lab) -> Int {
-  Font.tag.width_of("{lab.networks.map(network => network.id).max() else 0}") + 8
+  largest_id = lab.networks.map(network => network.id).max() else 0
+  Font.tag.width_of("{largest_id}").round_up(2) + 8
 }
 
 // Draws a network's ID on its color, centered on (x, y).
