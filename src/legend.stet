@@ -10,6 +10,7 @@ const detail_height = 16
 const detail_width = 640.0
 const swatch_overhang = 14
 const column_gap = 24
+const sample_width = 32
 
 data Entry { island_count: Int, details: List<Detail> }
 data Detail { text: Text, is_break: Bool = false }
@@ -30,6 +31,7 @@ fn entry_for(lab: Lab, network: Int) -> Entry {
     }
   }
 
+  if found.is_empty() { details.push(Detail { text: "no port allows it" }) }
   for place in lab.breaks(network) {
     details.push(Detail { text: describe_break(lab, place), is_break: true })
   }
@@ -74,6 +76,44 @@ pub fn draw(lab: Lab) -> Figure {
   }
 
   Figure { markup: "{parts}", width, height: top }
+}
+
+table Symbol | meaning: Str {
+  whole      | "both ports allow it"
+  broken     | "blocked at the cross"
+  fork       | "joined in a device"
+  stub       | "port with no cable"
+}
+
+fn Symbol.sample(self, x: Int, y: Int) -> Html {
+  color = "#566273"
+  line: Html = "<path class=\"strand\" stroke=\"{color}\" d=\"M{x} {y}h{sample_width}\"/>"
+  match self {
+    :whole => line
+    :broken => """
+      <path class="strand broken" stroke="{color}" d="M{x} {y}h{sample_width - 12}"/>{style.break_mark(x + sample_width - 4, y)}
+      """
+    :fork => """
+      {line}<path class="strand" stroke="{color}" d="M{x + sample_width / 2} {y}v10"/>{style.fork(x + sample_width / 2, y, color)}
+      """
+    :stub => """
+      <path class="strand stub" stroke="{color}" d="M{x + 12} {y}H{x + sample_width - 2}"/><rect class="socket" x="{x}" y="{y - 7}" width="14" height="14" rx="4"/>
+      """
+  }
+}
+
+// Draws one row that says what each kind of line means.
+pub fn draw_key() -> Figure {
+  var parts = List<Html>(), x = 0
+  y = detail_height / 2
+  for symbol in Symbol.all {
+    text_x = x + sample_width + 8
+    parts.push(symbol.sample(x, y))
+    parts.push("<text class=\"note\" x=\"{text_x}\" y=\"{y + 4}\">{symbol.meaning}</text>\n")
+    x = text_x + Font.note.width_of(symbol.meaning) + column_gap
+  }
+
+  Figure { markup: "{parts}", width: x - column_gap, height: detail_height }
 }
 
 fn draw_details(details: [Detail], left: Int, first_y: Int) -> List<Html> {

@@ -17,6 +17,7 @@ test "an entry counts the islands, and names them and the breaks when there's tr
   expect [0, 1, 2].map(network => entry_for(lab, network).count_text())
     == ["1 island", "2 islands", "0 islands"]
   expect entry_for(lab, 0).details.is_empty()
+  expect entry_for(lab, 2).details == [Detail { text: "no port allows it" }]
   expect entry_for(lab, 1).details.map(detail => detail.text)
     == ["island 1: a", "island 2: b", "blocked at b:2, but allowed at a:1"]
 }

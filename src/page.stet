@@ -10,7 +10,7 @@ const title_height = 36
 
 pub fn svg(lab: Lab) -> Text {
   title = if lab.title.is_empty() { "Virtual networks" } else { lab.title[..] }
-  figures = [diagram.draw(lab), legend.draw(lab)]
+  figures = [diagram.draw(lab), legend.draw_key(), legend.draw(lab)]
 
   var parts = List<Html>(), y = margin + title_height, widest = Font.title.width_of(title)
   for figure in figures {

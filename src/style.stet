@@ -25,8 +25,9 @@ pub fn Font.width_of(self, text: Str) -> Int {
 
 // These are dark enough for white lettering. None is red, which is kept for breaks.
 const first_colors: List<Text> = [
-  "#1f6fd0", "#e07b00", "#169350", "#8a45c9", "#0099ad", "#d1429a",
-  "#8a5a2b", "#7d9400", "#26357f", "#5f6f7d", "#b89500", "#0b5d52",
+  "#1f6fd0", "#e07b00", "#169350", "#8a45c9", "#0099ad", "#d1429a", "#8a5a2b", "#7d9400",
+  "#26357f", "#5f6f7d", "#b89500", "#0b5d52", "#7a1f5c", "#4f9fe8", "#222222", "#b07cdc",
+  "#4a5210", "#4b2fe0", "#45b552", "#b08878",
 ]
 
 pub fn network_color(network: Int) -> Text {
