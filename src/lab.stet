@@ -49,6 +49,10 @@ pub fn Lab.passage(self, cable: Cable, network: Int) -> Passage {
 
 // Lists every place where a network breaks, in the order of the cables.
 pub fn Lab.breaks(self, network: Int) -> List<Break> {
+  claim result.size == @cables.count(cable => {
+    @ports[cable.from].allowed.has(network) != @ports[cable.to].allowed.has(network)
+  })
+
   @cables.filter_map(cable => if @passage(cable, network) is :broken(found) { found } else { none })
 }
 

@@ -16,6 +16,8 @@ data Entry { island_count: Int, details: List<Detail> }
 data Detail { text: Text, is_break: Bool = false }
 
 fn entry_for(lab: Lab, network: Int) -> Entry {
+  claim result.island_count == islands(lab, network).size
+
   found = islands(lab, network)
   var details = List<Detail>()
   if found.size > 1 {
