@@ -59,9 +59,8 @@ pub fn place(lab: Lab) -> Placement {
 // switches. A tie goes to the device that was declared first.
 fn place_group(neighbors: [List<Int>]) -> Placement {
   size = neighbors.sum(others => 1 + others.size)
-  var starts = List<List<Int>>()
+  var starts: List<List<Int>> = List.filled_by(neighbors.size, device => [Int(device)])
   for device, others in neighbors {
-    starts.push([device])
     for other in Set.of(others) {
       if other > device { starts.push([device, other]) }
     }

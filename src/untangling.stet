@@ -7,7 +7,7 @@ import ./wiring { Route, Wire }
 
 // The search stops after about this many steps, so that a large lab still takes only seconds, and
 // gives the same picture on every machine.
-const most_effort = 1_000_000_000
+const most_effort = 8_000_000_000
 const effort_per_lookup = 100
 
 // `routes` is indexed by device. Twins cross the same strands, so the search only looks at the
