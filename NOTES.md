@@ -8,6 +8,9 @@
 - **Does a device join all of its ports?** Here it does, as a switch would: a network passes between
   any two ports of a device that both allow it. Tags that are rewritten, routing between networks and
   spanning tree's blocked ports aren't modeled.
+- **What if a cable's two ends want different strands together?** A cable has one order, so they can't
+  always both have it. One end always does, and the other does where the search finds a way. Keeping
+  strands together comes before removing a crossing.
 
 ## Rules that must always hold
 1. A strand crosses a cable exactly when both ports allow its network.
@@ -19,3 +22,17 @@
 6. The picture never suggests a connection that isn't there: devices don't overlap, no cable runs
    through a device, and no two strands share a stretch of line.
 7. A mistake in the lab's description is refused with its line number, and nothing is drawn.
+
+## Other rules
+- Networks that exactly the same ports allow lie side by side in every cable.
+- The same description always gives the same picture. The searches stop after a fixed amount of work,
+  and never by the clock.
+- Devices go in columns, by their distance in cables from whichever start gives the least clutter.
+  When starts tie, the device that was declared first goes on the left.
+- Ports are arranged to suit their cables, and not in the order of their names.
+- Colors and legend entries follow the order in which the networks are declared. Red is only for
+  trouble.
+- Naming a network that isn't declared is a mistake, and so is a range that holds no declared network.
+  Only one mistake is reported on each run.
+- An empty description is an empty lab, and is drawn as one.
+- The picture is saved whole or not at all, and `--out` is refused if it names the same file as FILE.
