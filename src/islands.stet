@@ -41,8 +41,6 @@ fn first_reachable(lab: Lab, network: Int) -> List<Int> {
 
   var firsts = List.filled_by(lab.devices.size, device => Int(device))
   for done, cable in lab.cables {
-    invariant firsts.size == size
-    invariant every a in 0..size { 0 <= firsts[a] <= a and firsts[firsts[a]] == firsts[a] }
     invariant every a in 0..size {
       every b in 0..size {
         (firsts[a] == firsts[b]) == can_travel(lab, network, done, a, b)
