@@ -20,12 +20,21 @@ spec fn can_travel(lab: Lab, network: Int, count: Int, a: Int, b: Int) -> Bool {
           and can_travel(lab, network, count - 1, near, b))))
 }
 
+spec fn has_network(lab: Lab, network: Int, device: Int) -> Bool {
+  any port in lab.ports { port.device == device and port.allowed.has(network) }
+}
+
 // Every island has exactly one first device, so counting those counts the islands.
 spec fn is_first_of_island(lab: Lab, network: Int, device: Int) -> Bool {
-  (any port in lab.ports { port.device == device and port.allowed.has(network) })
-    and every earlier in 0..device {
-      not can_travel(lab, network, lab.cables.size, earlier, device)
-    }
+  has_network(lab, network, device) and every earlier in 0..device {
+    not can_travel(lab, network, lab.cables.size, earlier, device)
+  }
+}
+
+proof fn travel_needs_the_network(lab: Lab, network: Int, count: Int, a: Int, b: Int) {
+  claim if a != b and can_travel(lab, network, count, a, b) {
+    has_network(lab, network, a) and has_network(lab, network, b)
+  }
 }
 
 // For each device, returns the first device that the network can travel to from there.
@@ -62,9 +71,7 @@ fn first_reachable(lab: Lab, network: Int) -> List<Int> {
 // Says for each device whether any of its ports allows the network.
 fn members(lab: Lab, network: Int) -> List<Bool> {
   claim result.size == lab.devices.size
-  claim every device in 0..result.size {
-    result[device] == any port in lab.ports { port.device == device and port.allowed.has(network) }
-  }
+  claim every device in 0..result.size { result[device] == has_network(lab, network, device) }
 
   var is_member = List.filled(lab.devices.size, false)
   for port in lab.ports {
@@ -88,10 +95,39 @@ pub fn islands(lab: Lab, network: Int) -> List<List<Int>> {
     }
   }
 
+  // Each device that has the network is in exactly one island, and no other device is in any.
+  claim every device in 0..lab.devices.size {
+    result.any(island => island.has(device)) == has_network(lab, network, device)
+  }
+
+  claim every later, island in result {
+    every earlier in 0..later {
+      every device in island { not result[earlier].has(device) }
+    }
+  }
+
+  // No island is empty, or lists a device twice.
+  claim every island in result {
+    not island.is_empty()
+      and island.all_distinct(device => device)
+      and every device in island { 0 <= device < lab.devices.size }
+  }
+
   firsts = first_reachable(lab, network)
   is_member = members(lab, network)
   devices = List.filled_by(lab.devices.size, device => Int(device))
-  devices
-    .filter(device => is_member[device] and firsts[device] == device)
-    .map(first => devices.filter(device => firsts[device] == first))
+  prove every device in 0..lab.devices.size { is_member[device] == is_member[firsts[device]] } by {
+    travel_needs_the_network(lab, network, lab.cables.size, firsts[device], device)
+  }
+
+  starts = devices.filter(device => is_member[device] and firsts[device] == device)
+  found = starts.map(first => devices.filter(device => firsts[device] == first))
+  prove devices.all_distinct(device => device)
+  prove every device in 0..lab.devices.size { devices[device] == device and devices.has(device) }
+  prove every device in 0..lab.devices.size { is_member[device] == starts.has(firsts[device]) }
+  prove every at, first in starts {
+    every device in 0..lab.devices.size { found[at].has(device) == (firsts[device] == first) }
+  }
+
+  found
 }
