@@ -47,11 +47,24 @@ pub fn Lab.passage(self, cable: Cable, network: Int) -> Passage {
   }
 }
 
+// Whether a break names the two ports of this cable, and blames the one that lacks the network.
+spec fn Lab.is_break_on(self, cable: Cable, network: Int, place: Break) -> Bool {
+  ((place.allowed_at == cable.from and place.blocked_at == cable.to)
+      or (place.allowed_at == cable.to and place.blocked_at == cable.from))
+    and @ports.get(place.allowed_at) is some(allowing)
+    and @ports.get(place.blocked_at) is some(blocking)
+    and allowing.allowed.has(network)
+    and not blocking.allowed.has(network)
+}
+
 // Lists every place where a network breaks, in the order of the cables.
 pub fn Lab.breaks(self, network: Int) -> List<Break> {
-  claim result.size == @cables.count(cable => {
+  spec disagreeing = @cables.filter(cable => {
     @ports[cable.from].allowed.has(network) != @ports[cable.to].allowed.has(network)
   })
+
+  claim result.size == disagreeing.size
+  claim every at, place in result { @is_break_on(disagreeing[at], network, place) }
 
   @cables.filter_map(cable => if @passage(cable, network) is :broken(found) { found } else { none })
 }

@@ -18,6 +18,13 @@ data Detail { text: Text, is_break: Bool = false }
 fn entry_for(lab: Lab, network: Int) -> Entry {
   claim result.island_count == islands(lab, network).size
 
+  // It has a line for each break, and marks no other line as one.
+  spec break_lines = result.details.filter(detail => detail.is_break)
+  claim break_lines.size == lab.breaks(network).size
+  claim every at, place in lab.breaks(network) {
+    break_lines[at].text == describe_break(lab, place)
+  }
+
   found = islands(lab, network)
   var details = List<Detail>()
   if found.size > 1 {
