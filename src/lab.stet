@@ -17,6 +17,33 @@ pub data Lab {
   cables: List<Cable> = [],
 }
 
+pub spec fn Cable.joins(self, a: Int, b: Int) -> Bool {
+  (@from == a and @to == b) or (@from == b and @to == a)
+}
+
+pub spec fn Cable.ends_at(self, port: Int) -> Bool { @from == port or @to == port }
+
+// Each cable joins two different ports of the lab, and no port has two cables.
+pub spec fn Lab.has_sound_cabling(self) -> Bool {
+  every later, cable in @cables {
+    cable.from < @ports.size
+      and cable.to < @ports.size
+      and cable.from != cable.to
+      and every earlier in 0..later {
+        not @cables[earlier].ends_at(cable.from) and not @cables[earlier].ends_at(cable.to)
+      }
+  }
+}
+
+// Whether `peer` is at the other end of the port's cable, or is none because there's no cable.
+pub spec fn Lab.is_peer(self, port: Int, peer: Size?) -> Bool {
+  if peer is some(other) {
+    any cable in @cables { cable.joins(port, other) }
+  } else {
+    every cable in @cables { not cable.ends_at(port) }
+  }
+}
+
 // What becomes of one network on one cable.
 pub type Passage = absent | whole | broken(Break)
 
@@ -49,8 +76,7 @@ pub fn Lab.passage(self, cable: Cable, network: Int) -> Passage {
 
 // Whether a break names the two ports of this cable, and blames the one that lacks the network.
 spec fn Lab.is_break_on(self, cable: Cable, network: Int, place: Break) -> Bool {
-  ((place.allowed_at == cable.from and place.blocked_at == cable.to)
-      or (place.allowed_at == cable.to and place.blocked_at == cable.from))
+  cable.joins(place.allowed_at, place.blocked_at)
     and @ports.get(place.allowed_at) is some(allowing)
     and @ports.get(place.blocked_at) is some(blocking)
     and allowing.allowed.has(network)
@@ -87,6 +113,9 @@ pub fn Lab.first_twins(self) -> List<Int> {
 
 // For each port, returns the port at the other end of its cable, if it has one.
 pub fn Lab.peers(self) -> List<Size?> {
+  claim result.size == @ports.size
+  claim every port, peer in result { @is_peer(port, peer) }
+
   var peers = List<Size?>.filled(@ports.size, none)
   for cable in @cables {
     peers[cable.from] = cable.to

@@ -26,8 +26,15 @@ type Reader {
   ports: Map<Text, Size> = Map(),
   cabled_on_line: Map<Size, Int> = Map(),
 }
+  claim @lab.has_sound_cabling()
+  claim every _, port in @ports { port < @lab.ports.size }
+  claim every cable in @lab.cables {
+    @cabled_on_line.has(cable.from) and @cabled_on_line.has(cable.to)
+  }
 
 pub fn parse(source: [u8]) -> Lab {
+  claim if succeeds { result.has_sound_cabling() }
+
   lines = split_lines(source)
   var reader = Reader {}
 

@@ -40,10 +40,18 @@ pub fn Walls.is_hairpin(self, port: Int) -> Bool {
   @sockets[port].peer is some(peer) and @sockets[peer].side == @sockets[port].side
 }
 
+// Each port has a socket, which knows the other end of its cable.
+pub spec fn Walls.follows_cabling(self, lab: Lab) -> Bool {
+  @sockets.size == lab.ports.size
+    and every port, socket in @sockets { lab.is_peer(port, socket.peer) }
+}
+
 // Where a port's cable goes. A wall has its ports in this order.
 type Heading = up | across | same_device | nowhere | down
 
 pub fn arrange(lab: Lab, placement: Placement) -> Walls {
+  claim result.follows_cabling(lab)
+
   peers = lab.peers()
   var walls = Walls {
     sockets: List.filled_by(lab.ports.size, port => {
