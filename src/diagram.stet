@@ -18,6 +18,8 @@ const most_blocked_ids = 3
 type Scene { plan: Plan, harness: read Harness, layout: Layout, tag_width: Int }
 
 pub fn draw(lab: Lab) -> Figure {
+  proved require lab.has_sound_cabling()
+
   places = placement.place(lab)
   device_walls = walls.arrange(lab, places)
   harness = ordering.order_strands(lab, places, device_walls)
@@ -77,6 +79,8 @@ fn Scene.tooltip(self, network: Int) -> Text {
 }
 
 fn Scene.cable(self, cable: Cable) -> Html {
+  proved require @harness.carries(@plan.lab, @plan.walls, cable)
+
   strands = @harness.lanes(cable.from).map(network => match @plan.lab.passage(cable, network) {
     :whole => @whole_strand(cable, network)
     :broken(place) => @broken_strand(place, network)
@@ -98,12 +102,17 @@ fn Scene.sheath(self, cable: Cable) -> Html {
 }
 
 fn Scene.whole_strand(self, cable: Cable, network: Int) -> Html {
+  proved require @plan.lab.allows(cable.from, network), @plan.lab.allows(cable.to, network)
+
   (from, to) = (@lane_point(cable.from, network), @lane_point(cable.to, network))
   @strand("strand", network, "M{from}{@layout.courses[cable.from].line(from, to)}")
 }
 
 // It leaves the port that allows it, and stops at a cross just short of the port that doesn't.
 fn Scene.broken_strand(self, place: Break, network: Int) -> Html {
+  proved require @plan.lab.allows(place.allowed_at, network)
+  proved require not @plan.lab.allows(place.blocked_at, network)
+
   from = @lane_point(place.allowed_at, network)
   to = @lane_point(place.blocked_at, network, @tag_width / 2 + 18)
   mark = @lane_point(place.blocked_at, network, @tag_width / 2 + 8)

@@ -125,16 +125,23 @@ pub fn Lab.peers(self) -> List<Size?> {
   peers
 }
 
+// Whether the list has each network that either port allows exactly once, and nothing else.
+pub spec fn Lab.are_strands_between(self, from: Int, to: Int, strands: [Int]) -> Bool {
+  @ports.get(from) is some(near)
+    and @ports.get(to) is some(far)
+    and strands.all_distinct(network => network)
+    and every network: Int {
+      strands.has(network)
+        == (0 <= network < @networks.size
+          and (near.allowed.has(network) or far.allowed.has(network)))
+    }
+}
+
 // The networks that have a strand, whole or broken, between two ports. For a port with no cable,
 // pass it as both.
 pub fn Lab.networks_between(self, from: Size, to: Size) -> List<Int> {
   require from < @ports.size, to < @ports.size
-  claim every network: Int {
-    result.has(network)
-      == (0 <= network < @networks.size
-        and (@ports[from].allowed.has(network) or @ports[to].allowed.has(network)))
-  }
-
+  claim @are_strands_between(from, to, result)
   claim every i in 1..result.size { result[i - 1] < result[i] }
 
   var found = List<Int>()

@@ -13,6 +13,9 @@ const pass_count = 3
 const far_away = 1 << 40
 
 pub fn order_strands(lab: Lab, placement: Placement, walls: Walls) -> Harness {
+  proved require lab.has_sound_cabling(), walls.follows_cabling(lab)
+  claim every cable in lab.cables { result.carries(lab, walls, cable) }
+
   routes = List.filled_by(lab.devices.size, device => wiring.routes(lab, walls, device))
   var harness = Harness(lab, walls)
 
@@ -35,6 +38,10 @@ pub fn order_strands(lab: Lab, placement: Placement, walls: Walls) -> Harness {
   }
 
   untangling.untangle(edit harness, lab, walls, routes, twins)
+  prove every cable in lab.cables { harness.carries(lab, walls, cable) } by {
+    harness.carries_if_it_fits(lab, walls, cable)
+  }
+
   harness
 }
 

@@ -9,6 +9,8 @@ const margin = 28
 const title_height = 36
 
 pub fn svg(lab: Lab) -> Text {
+  proved require lab.has_sound_cabling()
+
   title = if lab.title.is_empty() { "Virtual networks" } else { lab.title[..] }
   figures = [diagram.draw(lab), legend.draw_key(), legend.draw(lab)]
 

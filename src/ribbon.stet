@@ -14,10 +14,19 @@ pub type Ribbon {
   // However a ribbon is reordered, no strand is added, dropped or repeated.
   claim is_permutation(@networks, @at_first)
 
+pub spec fn Ribbon.is_reordering_of(self, other: Ribbon) -> Bool {
+  @from == other.from and @to == other.to and @at_first == other.at_first
+}
+
+// Whether it joins these ports, and started with one strand for each network that either allows.
+pub spec fn Ribbon.was_made_for(self, lab: Lab, from: Int, to: Int) -> Bool {
+  @from == from and @to == to and lab.are_strands_between(from, to, @at_first)
+}
+
 // For a port with no cable, pass it as both ends.
 pub fn Ribbon.new(lab: Lab, from: Size, to: Size) -> Ribbon {
   require from < lab.ports.size, to < lab.ports.size
-  claim result.from == from and result.to == to
+  claim result.was_made_for(lab, from, to)
   claim result.at_first == lab.networks_between(from, to)
 
   networks = lab.networks_between(from, to)
