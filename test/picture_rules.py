@@ -1,0 +1,125 @@
+"""Draws a lab with the built program, $PROGRAM. What the picture shows has to be what the lab's
+description says."""
+import itertools
+import os
+import re
+import subprocess
+
+from picture import Picture, bounds, bounds_of, distance, ever_cross, overlap, segments
+
+STRAND_WIDTH = 4
+
+
+def device_of(port):
+    return port.split(":")[0]
+
+
+def describe(ids, ports, cables):
+    lines = [f"network {network}" for network in ids] + [f"cable {a} {b}" for a, b in cables]
+    for device in sorted({device_of(port) for port in ports}):
+        lines.append(f"device {device}")
+        for port, allowed in ports.items():
+            if device_of(port) == device:
+                lines.append(f"port {port.split(':')[1]} {','.join(map(str, allowed)) or 'none'}")
+    return "\n".join(lines)
+
+
+def count_groups(items, are_joined):
+    groups = []
+    for item in items:
+        joined = [group for group in groups if any(are_joined(item, other) for other in group)]
+        groups = [group for group in groups if group not in joined] + [sum(joined, [item])]
+    return len(groups)
+
+
+def check_cable(picture, ports, a, b):
+    group = picture.cables[a, b]
+    strands = picture.strands(group)
+    assert sorted(network for network, _, _ in strands) == sorted(ports[a] | ports[b])
+    corners = [re.match(r"M(\d+) (\d+)", path.get("d")).groups() for path in picture.all(group, "cross")]
+    crosses = [(int(x) + 4, int(y) + 4) for x, y in corners]
+    assert len(crosses) == len(ports[a] ^ ports[b])
+
+    for network, is_broken, [stroke] in strands:
+        assert is_broken == (network in ports[a] ^ ports[b])
+        if is_broken:
+            allowing, blocking = (a, b) if network in ports[a] else (b, a)
+            left, top, right, bottom = picture.sockets[blocking]
+            x, y = stroke[-1]
+            assert stroke[0] == picture.tags[allowing][network]
+            assert top < y < bottom and 10 <= max(left - x, x - right) <= 20, "it stops just short"
+            assert any(cy == y and (x < cx < left or right < cx < x) for cx, cy in crosses)
+        else:
+            assert {stroke[0], stroke[-1]} == {picture.tags[a][network], picture.tags[b][network]}
+        for segment in segments(stroke):
+            assert not any(overlap(bounds_of(segment), box) for box in picture.boxes)
+
+    # In the order of their lanes, each strand keeps clear of the next for the whole cable.
+    strokes = [stroke for _, _, [stroke] in strands]
+    for one, other in zip(strokes, strokes[1:]):
+        assert not ever_cross(one, other)
+        assert all(distance(point, other) > STRAND_WIDTH for point in one)
+
+
+def check_device(picture, ports, device):
+    strands = {network: strokes for network, _, strokes in picture.strands(picture.devices[device])}
+    left, top, right, bottom = bounds(picture.all(picture.devices[device], "box")[0])
+    dots = [
+        (picture.network_of[dot.get("fill")], (int(dot.get("cx")), int(dot.get("cy"))))
+        for dot in picture.devices[device]
+        if dot.tag.endswith("circle")
+    ]
+    own_ports = [port for port in ports if device_of(port) == device]
+    for network in picture.legend:
+        tags = {picture.tags[port][network] for port in own_ports if network in ports[port]}
+        strokes = strands.get(network, [])
+        points = {point for stroke in strokes for point in stroke}
+        assert all(x in (left, right) and top < y < bottom for x, y in tags)
+        assert all(left <= x <= right and top < y < bottom for x, y in points)
+        assert {p for p in points if p[0] in (left, right)} == (tags if len(tags) > 1 else set())
+
+        def are_joined(one, other):
+            own_dots = [dot for owner, dot in dots if owner == network]
+            return any(distance(dot, one) < 0.01 and distance(dot, other) < 0.01 for dot in own_dots)
+
+        assert count_groups(strokes, are_joined) == (len(tags) > 1), "its lines are all one piece"
+        for owner, dot in dots:
+            assert owner == network or all(distance(dot, stroke) > STRAND_WIDTH for stroke in strokes)
+
+
+def check_no_shared_lines(picture):
+    straight = []
+    for name in ("cable", "device", "port"):
+        for group in picture.all(picture.root, name):
+            for network, _, strokes in picture.strands(group):
+                for a, b in (segment for stroke in strokes for segment in segments(stroke)):
+                    left, top, right, bottom = bounds_of([a, b])
+                    if left == right or top == bottom:
+                        area = (left - 2, top, right + 2, bottom) if left == right else (left, top - 2, right, bottom + 2)
+                        straight.append((left == right, area, (group, network)))
+    for is_upright in (False, True):
+        lines = sorted((line for line in straight if line[0] == is_upright), key=lambda line: line[1])
+        for at, (_, area, owner) in enumerate(lines):
+            for _, other_area, other in itertools.takewhile(lambda line: line[1][0] < area[2], lines[at + 1:]):
+                assert owner == other or not overlap(area, other_area)
+
+
+def check(ids, ports, cables):
+    source = describe(ids, ports, cables).encode()
+    picture = Picture(subprocess.check_output([os.environ["PROGRAM"]], input=source))
+    assert list(picture.legend) == ids and len(picture.network_of) == len(ids)
+    assert {port: set(tags) for port, tags in picture.tags.items()} == ports
+    assert sorted(picture.cables) == sorted(cables)
+    assert not any(overlap(a, b) for a, b in itertools.combinations(picture.boxes, 2))
+    for a, b in cables:
+        check_cable(picture, ports, a, b)
+    for device in picture.devices:
+        check_device(picture, ports, device)
+    check_no_shared_lines(picture)
+
+    for network in ids:
+        def are_joined(a, b):
+            return device_of(a) == device_of(b) or (a, b) in cables or (b, a) in cables
+
+        count = count_groups([port for port in ports if network in ports[port]], are_joined)
+        assert picture.legend[network] == ("1 island" if count == 1 else f"{count} islands")
