@@ -77,12 +77,12 @@ class Picture:
         for entry in self.all(self.root, "entry"):
             network = int(self.all(entry, "tag")[0].text)
             self.network_of[self.all(entry, "strand")[0].get("stroke")] = network
-            self.legend[network] = self.all(entry, "name")[1].text
+            self.legend[network] = entry
 
         # For each port, where its socket is, and the center of each network's tag.
+        self.ports = {g[0].text: g for g in self.all(self.root, "port")}
         self.sockets, self.tags = {}, {}
-        for port in self.all(self.root, "port"):
-            name = port[0].text
+        for name, port in self.ports.items():
             self.sockets[name] = bounds(self.all(port, "socket")[0])
             self.tags[name] = {}
             for rect, text in zip(port, port[1:]):
@@ -96,6 +96,14 @@ class Picture:
 
     def all(self, parent, name):
         return [element for element in parent.iter() if name in element.get("class", "").split()]
+
+    def texts(self, group, name):
+        return ["".join(text.itertext()) for text in self.all(group, name)]
+
+    def crosses(self, group):
+        """Returns the center of each red cross."""
+        corners = [re.match(r"M(\d+) (\d+)", path.get("d")).groups() for path in self.all(group, "cross")]
+        return [(int(x) + 4, int(y) + 4) for x, y in corners]
 
     def strands(self, group):
         """Returns each strand's network, whether it's drawn as broken, and its strokes."""

@@ -2,7 +2,6 @@
 description says."""
 import itertools
 import os
-import re
 import subprocess
 
 from picture import Picture, bounds, bounds_of, distance, ever_cross, overlap, segments
@@ -24,20 +23,19 @@ def describe(ids, ports, cables):
     return "\n".join(lines)
 
 
-def count_groups(items, are_joined):
+def groups_of(items, are_joined):
     groups = []
     for item in items:
         joined = [group for group in groups if any(are_joined(item, other) for other in group)]
         groups = [group for group in groups if group not in joined] + [sum(joined, [item])]
-    return len(groups)
+    return groups
 
 
 def check_cable(picture, ports, a, b):
     group = picture.cables[a, b]
     strands = picture.strands(group)
     assert sorted(network for network, _, _ in strands) == sorted(ports[a] | ports[b])
-    corners = [re.match(r"M(\d+) (\d+)", path.get("d")).groups() for path in picture.all(group, "cross")]
-    crosses = [(int(x) + 4, int(y) + 4) for x, y in corners]
+    crosses = picture.crosses(group)
     assert len(crosses) == len(ports[a] ^ ports[b])
 
     for network, is_broken, [stroke] in strands:
@@ -69,6 +67,7 @@ def check_device(picture, ports, device):
         for dot in picture.devices[device]
         if dot.tag.endswith("circle")
     ]
+    assert not any(picture.all(picture.devices[device], name) for name in ("broken", "cross", "alert"))
     own_ports = [port for port in ports if device_of(port) == device]
     for network in picture.legend:
         tags = {picture.tags[port][network] for port in own_ports if network in ports[port]}
@@ -82,9 +81,51 @@ def check_device(picture, ports, device):
             own_dots = [dot for owner, dot in dots if owner == network]
             return any(distance(dot, one) < 0.01 and distance(dot, other) < 0.01 for dot in own_dots)
 
-        assert count_groups(strokes, are_joined) == (len(tags) > 1), "its lines are all one piece"
+        assert len(groups_of(strokes, are_joined)) == (len(tags) > 1), "its lines are all one piece"
         for owner, dot in dots:
             assert owner == network or all(distance(dot, stroke) > STRAND_WIDTH for stroke in strokes)
+
+
+def check_port(picture, ports, port, peer):
+    group = picture.ports[port]
+    blocked = sorted(ports[peer] - ports[port]) if peer else []
+    what = ",".join(map(str, blocked)) if len(blocked) <= 3 else f"{len(blocked)} networks"
+    warnings = [f" blocks {what}"] if blocked else []
+    assert picture.texts(group, "alert") == warnings
+    assert picture.texts(group, "note") == [port.split(":")[1] + "".join(warnings)]
+
+    stubs = [(network, is_broken, stroke[0]) for network, is_broken, [stroke] in picture.strands(group)]
+    assert stubs == ([] if peer else [(network, False, at) for network, at in picture.tags[port].items()])
+    assert not picture.crosses(group)
+
+
+def check_entry(picture, ports, cables, network):
+    def are_joined(a, b):
+        return device_of(a) == device_of(b) or (a, b) in cables or (b, a) in cables
+
+    entry = picture.legend[network]
+    groups = groups_of([port for port in ports if network in ports[port]], are_joined)
+    count = "1 island" if len(groups) == 1 else f"{len(groups)} islands"
+    assert picture.texts(entry, "name")[1] == count
+    assert picture.texts(entry, "alert") == ([count] if len(groups) > 1 else [])
+
+    # A line is about a break if it has a cross beside it.
+    island_lines, break_lines = [], []
+    for note in picture.all(entry, "note"):
+        is_marked = any(0 < int(note.get("y")) - y < 8 for _, y in picture.crosses(entry))
+        (break_lines if is_marked else island_lines).append(note.text)
+
+    # `describe` declares the devices in the order of their names.
+    islands = sorted(sorted({device_of(port) for port in group}) for group in groups)
+    listing = " ".join(f"island {n}: {', '.join(island)}" for n, island in enumerate(islands, 1))
+    assert " ".join(island_lines) == {0: "no port allows it", 1: ""}.get(len(islands), listing)
+    assert len(break_lines) == len(picture.crosses(entry))
+    assert break_lines == [
+        f"blocked at {blocking}, but allowed at {allowing}"
+        for cable in cables
+        for allowing, blocking in itertools.permutations(cable)
+        if network in ports[allowing] - ports[blocking]
+    ]
 
 
 def check_no_shared_lines(picture):
@@ -115,11 +156,9 @@ def check(ids, ports, cables):
         check_cable(picture, ports, a, b)
     for device in picture.devices:
         check_device(picture, ports, device)
-    check_no_shared_lines(picture)
-
+    peers = dict(cables) | {b: a for a, b in cables}
+    for port in ports:
+        check_port(picture, ports, port, peers.get(port))
     for network in ids:
-        def are_joined(a, b):
-            return device_of(a) == device_of(b) or (a, b) in cables or (b, a) in cables
-
-        count = count_groups([port for port in ports if network in ports[port]], are_joined)
-        assert picture.legend[network] == ("1 island" if count == 1 else f"{count} islands")
+        check_entry(picture, ports, cables, network)
+    check_no_shared_lines(picture)
