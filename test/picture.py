@@ -1,4 +1,6 @@
 """Reads an SVG from strands as a person would: by following its lines."""
+import collections
+import itertools
 import math
 import re
 import xml.etree.ElementTree as ElementTree
@@ -70,6 +72,16 @@ def overlap(a, b):
     return a[0] < b[2] and b[0] < a[2] and a[1] < b[3] and b[1] < a[3]
 
 
+def nearby_pairs(areas):
+    """Returns pairs of indexes, among which is every pair of areas that touch."""
+    cells = collections.defaultdict(list)
+    for index, area in enumerate(areas):
+        left, top, right, bottom = (int(edge // 32) for edge in area)
+        for cell in itertools.product(range(left, right + 1), range(top, bottom + 1)):
+            cells[cell].append(index)
+    return {pair for indexes in cells.values() for pair in itertools.combinations(indexes, 2)}
+
+
 class Picture:
     def __init__(self, svg):
         self.root = ElementTree.fromstring(svg)
@@ -111,3 +123,17 @@ class Picture:
             (self.network_of[path.get("stroke")], "broken" in path.get("class"), trace(path))
             for path in self.all(group, "strand")
         ]
+
+    def count_crossings(self, groups):
+        strands = [strokes for group in groups for _, _, strokes in self.strands(group)]
+        pieces = [
+            (index, segment)
+            for index, strokes in enumerate(strands)
+            for stroke in strokes
+            # Each strand is nudged by its own amount, or a crossing at the end of a segment would be missed.
+            for segment in segments([(x + index * 1e-5, y + index * math.pi * 1e-6) for x, y in stroke])
+        ]
+        return sum(
+            pieces[a][0] != pieces[b][0] and ever_cross(pieces[a][1], pieces[b][1])
+            for a, b in nearby_pairs([bounds_of(segment) for _, segment in pieces])
+        )

@@ -1,5 +1,6 @@
 """Draws a lab with the built program, $PROGRAM. What the picture shows has to be what the lab's
 description says."""
+import dataclasses
 import itertools
 import os
 import subprocess
@@ -13,14 +14,22 @@ def device_of(port):
     return port.split(":")[0]
 
 
-def describe(ids, ports, cables):
-    lines = [f"network {network}" for network in ids] + [f"cable {a} {b}" for a, b in cables]
-    for device in sorted({device_of(port) for port in ports}):
-        lines.append(f"device {device}")
-        for port, allowed in ports.items():
-            if device_of(port) == device:
-                lines.append(f"port {port.split(':')[1]} {','.join(map(str, allowed)) or 'none'}")
-    return "\n".join(lines)
+@dataclasses.dataclass
+class Lab:
+    ids: list
+    ports: dict  # The set of IDs that each port allows.
+    cables: list
+    spellings: dict  # How the description gives a port's IDs, if not as a plain list.
+
+    def describe(self):
+        lines = [f"network {network}" for network in self.ids] + [f"cable {a} {b}" for a, b in self.cables]
+        for device in sorted({device_of(port) for port in self.ports}):
+            lines.append(f"device {device}")
+            for port, allowed in self.ports.items():
+                if device_of(port) == device:
+                    spelling = self.spellings.get(port) or ",".join(map(str, allowed)) or "none"
+                    lines.append(f"port {port.split(':')[1]} {spelling}")
+        return "\n".join(lines)
 
 
 def groups_of(items, are_joined):
@@ -145,9 +154,19 @@ def check_no_shared_lines(picture):
                 assert owner == other or not overlap(area, other_area)
 
 
-def check(ids, ports, cables):
-    source = describe(ids, ports, cables).encode()
-    picture = Picture(subprocess.check_output([os.environ["PROGRAM"]], input=source))
+def check(lab):
+    """Returns the lab's picture, if it keeps every rule."""
+    try:
+        picture = Picture(subprocess.check_output([os.environ["PROGRAM"]], input=lab.describe().encode()))
+        check_picture(picture, lab)
+    except Exception:
+        print(f"The picture of this lab is wrong:\n{lab.describe()}")
+        raise
+    return picture
+
+
+def check_picture(picture, lab):
+    ids, ports, cables = lab.ids, lab.ports, lab.cables
     assert list(picture.legend) == ids and len(picture.network_of) == len(ids)
     assert {port: set(tags) for port, tags in picture.tags.items()} == ports
     assert sorted(picture.cables) == sorted(cables)

@@ -1,13 +1,13 @@
 #!/usr/bin/env python3
 """Checks the pictures of random labs."""
+import itertools
 import os
 import random
 
-from picture_rules import check, describe
+from picture_rules import Lab, check
 
 
 def random_lab(rng):
-    """Returns the network IDs, the IDs that each port allows, and the cables."""
     ids = rng.sample(range(1, rng.choice([30, 5000])), rng.randint(1, 14))
     devices = [f"d{n}" + "-long" * rng.choice([0, 0, 4]) for n in range(rng.randint(1, 9))]
     density = rng.choice([0.2, 0.5, 0.9])
@@ -26,13 +26,23 @@ def random_lab(rng):
         cables.append((add_port(allowed), add_port(rng.choice([allowed, some_networks()]))))
     for _ in range(rng.randint(0, 4)):
         add_port(some_networks())
-    return ids, ports, cables
+    spellings = {port: abbreviate(rng, ids, ports[port]) for port in ports if rng.random() < 0.5}
+    return Lab(ids, ports, cables, spellings)
+
+
+def abbreviate(rng, ids, allowed):
+    """Spells a set of IDs as `all`, or as ranges, whose ends needn't be IDs that are declared."""
+    if allowed == set(ids):
+        return "all"
+    ranges = []
+    for is_allowed, run in itertools.groupby(sorted(ids), lambda network: network in allowed):
+        if is_allowed:
+            run = list(run)
+            lowest = max((other + 1 for other in ids if other < run[0]), default=0)
+            highest = min((other - 1 for other in ids if other > run[-1]), default=run[-1] + 9)
+            ranges.append(f"{rng.choice([lowest, run[0]])}-{rng.choice([run[-1], highest])}")
+    return ",".join(ranges)
 
 
 for seed in range(int(os.environ.get("LAB_COUNT", 150))):
-    lab = random_lab(random.Random(seed))
-    try:
-        check(*lab)
-    except Exception:
-        print(f"The picture of this lab is wrong (seed {seed}):\n{describe(*lab)}")
-        raise
+    check(random_lab(random.Random(seed)))
