@@ -20,7 +20,9 @@ pub table Font | size: Int {
 
 // All lettering is monospaced, and such a font's characters are about 0.6 of its size wide.
 pub fn Font.width_of(self, text: Str) -> Int {
-  (unicode.display_width(text) * @size * 61).ceil_div(100)
+  // A control character takes no room in a terminal, but the picture shows a symbol for it.
+  controls = text.char_list().count(char => Int(char) is 0..=0x1f | 0x7f..=0x9f)
+  ((unicode.display_width(text) + controls) * @size * 61).ceil_div(100)
 }
 
 // These are dark enough for white lettering. None is red, which is kept for breaks.
@@ -69,3 +71,4 @@ test "the first hundred networks all have different colors" {
 }
 
 expect Font.name.width_of("交换机") == Font.name.width_of("switch")
+expect Font.name.width_of("\u{1b}[1msw") == Font.name.width_of("switch")

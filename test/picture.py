@@ -9,7 +9,7 @@ import xml.etree.ElementTree as ElementTree
 def trace(element):
     """Returns a path's strokes, each as a list of points."""
     strokes = []
-    for command, text in re.findall(r"([A-Z])([^A-Z]*)", element.get("d")):
+    for command, text in re.findall(r"([A-Za-z])([^A-Za-z]*)", element.get("d")):
         n = [int(word) for word in text.split()]
         if command == "M":
             strokes.append([tuple(n)])
@@ -17,6 +17,8 @@ def trace(element):
         x, y = strokes[-1][-1]
         if command in "HV":
             strokes[-1].append((n[0], y) if command == "H" else (x, n[0]))
+        elif command in "hv":
+            strokes[-1].append((x + n[0], y) if command == "h" else (x, y + n[0]))
         elif command == "A":  # A quarter of a circle, clockwise if n[4] is set.
             dx, dy, turn = n[5] - x, n[6] - y, 1 if n[4] else -1
             assert abs(dx) == abs(dy) == n[0]

@@ -5,6 +5,7 @@ import itertools
 import os
 import subprocess
 
+from lettering import check_lettering
 from picture import Picture, bounds, bounds_of, distance, ever_cross, overlap, segments
 
 STRAND_WIDTH = 4
@@ -20,9 +21,13 @@ class Lab:
     ports: dict  # The set of IDs that each port allows.
     cables: list
     spellings: dict  # How the description gives a port's IDs, if not as a plain list.
+    labels: dict = dataclasses.field(default_factory=dict)
+    title: str = ""
 
     def describe(self):
-        lines = [f"network {network}" for network in self.ids] + [f"cable {a} {b}" for a, b in self.cables]
+        lines = [f"title {self.title}"] if self.title else []
+        lines += [f"network {network} {self.labels.get(network, '')}" for network in self.ids]
+        lines += [f"cable {a} {b}" for a, b in self.cables]
         for device in sorted({device_of(port) for port in self.ports}):
             lines.append(f"device {device}")
             for port, allowed in self.ports.items():
@@ -154,10 +159,14 @@ def check_no_shared_lines(picture):
                 assert owner == other or not overlap(area, other_area)
 
 
+def draw(description):
+    return Picture(subprocess.check_output([os.environ["PROGRAM"]], input=description.encode()))
+
+
 def check(lab):
     """Returns the lab's picture, if it keeps every rule."""
     try:
-        picture = Picture(subprocess.check_output([os.environ["PROGRAM"]], input=lab.describe().encode()))
+        picture = draw(lab.describe())
         check_picture(picture, lab)
     except Exception:
         print(f"The picture of this lab is wrong:\n{lab.describe()}")
@@ -180,4 +189,7 @@ def check_picture(picture, lab):
         check_port(picture, ports, port, peers.get(port))
     for network in ids:
         check_entry(picture, ports, cables, network)
+        assert picture.texts(picture.legend[network], "name")[0] == lab.labels.get(network, "")
+    assert picture.texts(picture.root, "title") == [lab.title or "Virtual networks"]
     check_no_shared_lines(picture)
+    check_lettering(picture)

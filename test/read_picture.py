@@ -4,7 +4,8 @@ import itertools
 import os
 import random
 
-from picture_rules import Lab, check
+from lettering import check_lettering
+from picture_rules import Lab, check, device_of, draw
 
 
 def random_lab(rng):
@@ -44,5 +45,32 @@ def abbreviate(rng, ids, allowed):
     return ",".join(ranges)
 
 
-for seed in range(int(os.environ.get("LAB_COUNT", 150))):
+def wordy_lab(rng):
+    """Returns a random lab whose names, labels and IDs may be long, or in other scripts."""
+    def word():
+        letters = rng.choice(["W", "Gi1/0/", "<&>", "交换机", "re\u0301seau"])
+        return letters * rng.choice([1, 1, 2, 5, 25])
+
+    def phrase():
+        return " ".join(word() for _ in range(rng.randint(0, 3)))
+
+    lab = random_lab(rng)
+    scale = rng.choice([1, 1000, 10**15])
+    devices = {device: device + word() for device in sorted(set(map(device_of, lab.ports)))}
+    names = {port: f"{devices[device_of(port)]}:{word()}-{n}" for n, port in enumerate(lab.ports)}
+    ids = [network * scale for network in lab.ids]
+    ports = {names[port]: {network * scale for network in allowed} for port, allowed in lab.ports.items()}
+    cables = [(names[a], names[b]) for a, b in lab.cables]
+    return Lab(ids, ports, cables, {}, {network: phrase() for network in ids}, phrase())
+
+
+lab_count = int(os.environ.get("LAB_COUNT", 150))
+for seed in range(lab_count):
     check(random_lab(random.Random(seed)))
+for seed in range(lab_count // 3):
+    check(wordy_lab(random.Random(lab_count + seed)))
+
+# XML forbids these characters, so each is drawn as U+FFFD, which needs room like any other.
+for character in "\x00\x1b\uffff":
+    name = "x" + character * 40
+    check_lettering(draw(f"title {name * 9}\nnetwork 1 {name}\ndevice {name}\nport {name} 1\nport 2{name} 1"))
