@@ -1,5 +1,5 @@
 // These tests run the real main on a simulated machine.
-import server/scenarios { CommandResult, read_file, run_command }
+import server/scenarios { CommandResult, check_all_or_nothing, read_file, run_command }
 
 const split_lab = """
   network 10 <b>R&D</b>
@@ -40,6 +40,20 @@ test "a mistake in the lab draws nothing, and leaves the old picture alone" with
     expect run_command("typo.txt -o old.svg")
       == CommandResult { exit_code: 1, stderr: "strands: line 2: network 10 isn't declared\n" }
     expect read_file("old.svg") == "old"
+  })
+}
+
+test "the picture is saved whole or not at all, despite a kill, a power loss or a failing disk"
+    with scenarios {
+  out = each("old.svg", "new.svg")
+  with_tool(() => check_all_or_nothing("lab.txt -o {out}"))
+}
+
+test "an empty description is drawn as an empty lab" with scenarios {
+  with_tool(() => {
+    drawn = run_command("", input: "")
+    expect drawn.exit_code == 0 and drawn.stdout.ends_with("</svg>\n")
+    expect not drawn.stdout.contains("class=\"device\"") and not drawn.stdout.contains("island")
   })
 }
 
