@@ -44,6 +44,7 @@ pub fn Harness.new(lab: Lab, walls: Walls) -> Harness {
   proved require lab.has_sound_cabling(), walls.follows_cabling(lab)
   claim result.fits(lab, walls)
 
+  // Peers point at each other, so a cable's earlier port can set up both of its ends.
   prove every port, socket in walls.sockets {
     if socket.peer is some(peer) {
       peer != port and peer < walls.sockets.size and walls.sockets[peer].peer == port
@@ -52,7 +53,6 @@ pub fn Harness.new(lab: Lab, walls: Walls) -> Harness {
 
   var ribbons = List<Ribbon>(), ends = List.filled(lab.ports.size, RibbonEnd {})
   for port, socket in walls.sockets {
-    invariant ends.size == walls.sockets.size
     invariant every other, found in walls.sockets {
       if other < port or (found.peer is some(peer) and peer < port) {
         is_plugged_in(lab, walls, ribbons, ends, other)
@@ -107,10 +107,6 @@ pub proof fn Harness.carries_if_it_fits(self, lab: Lab, walls: Walls, cable: Cab
   require lab.cables.has(cable)
   claim @carries(lab, walls, cable)
 
-  prove walls.sockets[cable.from].peer == cable.to
-  prove walls.sockets[cable.to].peer == cable.from
-  prove is_plugged_in(lab, walls, @at_first, @ends, cable.from)
-  prove is_plugged_in(lab, walls, @at_first, @ends, cable.to)
   prove lab.are_strands_between(cable.from, cable.to, @ribbons[@ends[cable.from].ribbon].networks)
 }
 

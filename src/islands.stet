@@ -123,11 +123,7 @@ pub fn islands(lab: Lab, network: Int) -> List<List<Int>> {
   starts = devices.filter(device => is_member[device] and firsts[device] == device)
   found = starts.map(first => devices.filter(device => firsts[device] == first))
   prove devices.all_distinct(device => device)
-  prove every device in 0..lab.devices.size { devices[device] == device and devices.has(device) }
   prove every device in 0..lab.devices.size { is_member[device] == starts.has(firsts[device]) }
-  prove every at, first in starts {
-    every device in 0..lab.devices.size { found[at].has(device) == (firsts[device] == first) }
-  }
 
   found
 }
