@@ -17,11 +17,14 @@
 2. Wherever the two ends of a cable disagree, the picture shows a broken strand, and marks the port
    that blocks it. Nothing else is shown as broken.
 3. Strands change order only inside devices, never along a cable.
-4. Each network's legend entry gives the exact number of islands that it forms.
+4. Each network's legend entry gives the exact number of islands that it forms. If there are
+   several, it lists each device that has the network in exactly one. It names both ports of each break.
 5. Ordering the strands never adds, drops or repeats one.
 6. The picture never suggests a connection that isn't there: devices don't overlap, no cable runs
    through a device, and no two strands share a stretch of line.
 7. A mistake in the lab's description is refused with its line number, and nothing is drawn.
+8. Lettering stays on the page, and clear of other lettering and of the lines. Only a tag sits on its
+   strand.
 
 ## Other rules
 - Networks that exactly the same ports allow lie side by side in every cable.
@@ -31,7 +34,7 @@
   When starts tie, the device that was declared first goes on the left.
 - Ports are arranged to suit their cables, and not in the order of their names.
 - Colors and legend entries follow the order in which the networks are declared. Red is only for
-  trouble.
+  trouble. Past 178 networks some colors repeat, and only the tags tell those networks apart.
 - Naming a network that isn't declared is a mistake, and so is a range that holds no declared network.
   Only one mistake is reported on each run.
 - An empty description is an empty lab, and is drawn as one.

@@ -40,20 +40,34 @@ join two ports of one device.
   island, and names both ports of every break.
 
 ## What's proved, and what's tested
-Proved, for every lab:
+Proved, for every lab that gets drawn:
+- A description is only accepted if each cable joins two different ports, and no port has two cables.
 - A network is found to cross a cable exactly when both ports allow it, and to break exactly when
-  only one does. The port that's blamed is the one that doesn't allow it.
-- The number of islands that's handed to the legend is exact, and each island holds just the devices
-  that the network can travel between.
-- A cable starts with one strand for each network that either end allows, and no reordering adds,
-  drops or repeats one.
+  only one does. Each such cable gives one break, which names its two ports and blames the one that
+  doesn't allow the network. The legend gets one line for each break.
+- The number of islands that's handed to the legend is exact. Each device that has the network is in
+  exactly one island, and no other device is in any. No island is empty, and each holds just the
+  devices that the network can travel between, once each.
+- When a cable is drawn, after all reordering, both of its ports have one lane for each network that
+  either allows, and no others. The lanes are in the same order at both ends, or in the opposite order
+  if the ports face the same way, as at the ends of a hairpin.
+
+The proofs stop before coordinates, wording and SVG, and don't show that a run finishes.
 
 Only tested:
-- Reading the description, and turning those answers into SVG. test/read_picture.py follows the lines
-  of 150 random pictures. It checks the strands, breaks and island counts against the description,
-  and that no strands cross within a cable, no cable runs through a device and no lines coincide.
+- That a description means what it says, that a valid one is accepted, and that a mistake is reported
+  with its line.
+- The picture. The scripts in test/, which need Python 3.9, follow the lines of 200 small random labs
+  and of three with 18 devices and 26 networks. They check:
+  - the strands, the breaks, each port's warning, and each legend entry's count, devices and ports,
+    against the description;
+  - that no strands cross within a cable, no cable runs through a device and no lines coincide;
+  - that lettering stays on the page, and clear of other lettering and of the lines. This assumes a
+    font no wider than DejaVu Sans Mono, with two columns for a Chinese character.
 - Strands that leave a device by the same ports lie side by side, at one end of each cable at least.
-- Crossings are reduced by a search, which doesn't always find the fewest.
+- Crossings are reduced by a search, which doesn't always find the fewest. test/ordinary_lab.py fails
+  if those in the three larger labs grow.
+- The picture is saved whole or not at all, under simulated kills, power losses and disk failures.
 - Size: 2,000 devices, or all 4,094 VLANs, take seconds. The picture is then too large to read.
 
 Indexes and arithmetic that aren't proved safe are checked at run time.
