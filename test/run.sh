@@ -24,6 +24,9 @@ expect_text lab.svg '>2 islands<'
 expect_exit 0 "$PROGRAM" < lab.txt
 cmp lab.svg out
 
+expect_exit 2 "$PROGRAM" -o lab.txt < lab.txt
+expect_text lab.txt 'network 10'
+
 echo 'cable a:1 c:1' >> lab.txt
 expect_exit 1 "$PROGRAM" lab.txt
 expect_text err "line 6: device c isn't declared"
