@@ -38,4 +38,5 @@
 - Naming a network that isn't declared is a mistake, and so is a range that holds no declared network.
   Only one mistake is reported on each run.
 - An empty description is an empty lab, and is drawn as one.
-- The picture is saved whole or not at all, and `--out` is refused if it names the same file as FILE.
+- The picture is saved whole or not at all, and `--out` is refused if it names the file that holds the
+  description, whether that's FILE or standard input.

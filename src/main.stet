@@ -16,8 +16,14 @@ Options is cli.Cli { file as "FILE", out as "-o --out OUT" }
 // Each case holds the message for the user.
 type Failure = bad_lab(Text) | bad_input(Text) | write_failed(Text)
 
+// Only a regular file can be lost. A terminal may well be both the input and the output.
+fn would_overwrite(input: Path, output: Path) -> Bool {
+  target = io.stat(output) else return false
+  target.kind is :file and io.is_same_file(input, output)
+}
+
 fn read_input(file: Path?, out: Path?) -> List<u8> {
-  if file is some(input) and out is some(output) and io.is_same_file(input, output) {
+  if out is some(output) and would_overwrite(file else "/dev/stdin", output) {
     fail Failure.bad_input("--out would overwrite the lab's description")
   }
 
