@@ -27,6 +27,9 @@ cmp lab.svg out
 expect_exit 2 "$PROGRAM" -o lab.txt < lab.txt
 expect_text lab.txt 'network 10'
 
+ln -s loop loop
+expect_exit 3 "$PROGRAM" lab.txt -o loop
+
 echo 'cable a:1 c:1' >> lab.txt
 expect_exit 1 "$PROGRAM" lab.txt
 expect_text err "line 6: device c isn't declared"
