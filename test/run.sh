@@ -27,8 +27,13 @@ cmp lab.svg out
 expect_exit 2 "$PROGRAM" -o lab.txt < lab.txt
 expect_text lab.txt 'network 10'
 
+# The exit code says which of the two paths is at fault, whatever is wrong with it.
 ln -s loop loop
-expect_exit 3 "$PROGRAM" lab.txt -o loop
+for path in loop loop/x missing/x lab.txt/x . "$(printf '%0300d' 0)"; do
+  expect_exit 3 "$PROGRAM" lab.txt -o "$path"
+  expect_exit 3 "$PROGRAM" -o "$path" < lab.txt
+  expect_exit 2 "$PROGRAM" "$path" -o lab.svg
+done
 
 echo 'cable a:1 c:1' >> lab.txt
 expect_exit 1 "$PROGRAM" lab.txt
