@@ -18,8 +18,8 @@ type Failure = bad_lab(Text) | bad_input(Text) | write_failed(Text)
 
 // Only a regular file can be lost. A terminal may well be both the input and the output.
 fn would_overwrite(input: Path, output: Path) -> Bool {
-  target = io.stat(output) else return false
-  target.kind is :file and io.is_same_file(input, output)
+  target = io.stat(output) catch e { fail Failure.write_failed("{e}") }
+  target?.kind == :file and io.is_same_file(input, output)
 }
 
 fn read_input(file: Path?, out: Path?) -> List<u8> {
