@@ -82,3 +82,8 @@ test "a damaged file gives a lab, or a mistake on one of its lines" (position: u
     expect 1 <= mistake.line_number <= source.split('\n').count()
   }
 }
+
+expect parse("device a\n# spare\rdevice b") fails Mistake {
+  line_number: 2,
+  message: "a line has to end with LF or CR LF",
+}
