@@ -87,3 +87,19 @@ expect parse("device a\n# spare\rdevice b") fails Mistake {
   line_number: 2,
   message: "a line has to end with LF or CR LF",
 }
+
+test "whatever ends a line, the next one is either read or refused" {
+  ending =
+    each("\n", "\r\n", "\r\r\n", "\n\r", "\r", "\u{b}", "\u{c}", "\u{85}", "\u{2028}", "\u{2029}")
+  lines = sample.lines()
+  line_number = each(1..lines.size)
+  source = lines[..line_number].join("\n") + ending + lines[line_number..].join("\n")
+  if ending.has('\n') {
+    expect parse(source) == parse(sample)
+  } else {
+    expect parse(source) fails Mistake {
+      line_number,
+      message: "a line has to end with LF or CR LF",
+    }
+  }
+}
