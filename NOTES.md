@@ -37,6 +37,7 @@
   trouble. Past 178 networks some colors repeat, and only the tags tell those networks apart.
 - Naming a network that isn't declared is a mistake, and so is a range that holds no declared network.
   Only one mistake is reported on each run.
+- Lines end with LF or CR LF. Any other line ending between two words is a mistake.
 - An empty description is an empty lab, and is drawn as one.
 - The picture is saved whole or not at all, and `--out` is refused if it names the file that holds the
   description, whether that's FILE or standard input.

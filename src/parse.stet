@@ -65,6 +65,10 @@ fn split_lines(source: [u8]) -> List<Line> {
   for bytes in (source.strip_prefix("\u{feff}") else source).split('\n') {
     number += 1
     text = bytes.utf8() else fail Mistake { line_number: number, message: "this isn't UTF-8" }
+    if unicode.trim(text).chars.any(is_line_ending) {
+      fail Mistake { line_number: number, message: "a line has to end with LF or CR LF" }
+    }
+
     all_words = unicode.words(text)
     words = all_words[..all_words.find_where(word => word.starts_with("#")) else all_words.size]
     first = words.first() else continue
@@ -78,6 +82,9 @@ fn split_lines(source: [u8]) -> List<Line> {
 
   lines
 }
+
+// An editor may show a new line after one of these, which a comment or a label would swallow.
+fn is_line_ending(char: Char) -> Bool { Int(char) is 0x0a..=0x0d | 0x85 | 0x2028 | 0x2029 }
 
 fn Reader.set_title(edit self, line: Line) {
   if line.words.is_empty() { fail line.misuse() }
