@@ -103,3 +103,8 @@ test "whatever ends a line, the next one is either read or refused" {
     }
   }
 }
+
+expect parse("device a\nport p\u{202e} none") fails Mistake {
+  line_number: 2,
+  message: "a name can't contain a mark that changes the direction of text",
+}
