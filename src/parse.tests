@@ -108,3 +108,15 @@ expect parse("device a\nport p\u{202e} none") fails Mistake {
   line_number: 2,
   message: "a name can't contain a mark that changes the direction of text",
 }
+
+test "no name that shares a line of the picture can change that line's direction" {
+  // These are all of Unicode's Bidi_Control characters.
+  marks = "\u{61c}\u{200e}\u{200f}\u{202a}\u{202b}\u{202c}\u{202d}\u{202e}\u{2066}\u{2067}\u{2068}\u{2069}"
+  mark = each(marks.char_list())
+  name = each("{mark}b", "b{mark}c", "b{mark}")
+  line = each("device {name}", "port {name} none")
+  expect parse("device a\n{line}") fails Mistake { line_number: 2, .. }
+
+  // A title or a label stands alone, and a right-to-left name needs no mark.
+  expect parse("title {name}\nnetwork 1 {name}\ndevice מתג # {name}").devices == ["מתג"]
+}
