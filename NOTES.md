@@ -38,6 +38,7 @@
 - Naming a network that isn't declared is a mistake, and so is a range that holds no declared network.
   Only one mistake is reported on each run.
 - Lines end with LF or CR LF. Any other line ending between two words is a mistake.
+- A device's or a port's name can't contain an invisible mark that changes the direction of text.
 - An empty description is an empty lab, and is drawn as one.
 - The picture is saved whole or not at all, and `--out` is refused if it names the file that holds the
   description, whether that's FILE or standard input.

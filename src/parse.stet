@@ -103,8 +103,18 @@ fn Reader.add_network(edit self, line: Line) {
   @lab.networks.push(Network { id, label: line.words[1..].join(" ") })
 }
 
+// The picture puts other words after a name, and one of these marks would reorder them.
+fn check_direction(line: Line, name: Str) {
+  for char in name.chars {
+    if Int(char) is 0x61c | 0x200e | 0x200f | 0x202a..=0x202e | 0x2066..=0x2069 {
+      fail line.mistake("a name can't contain a mark that changes the direction of text")
+    }
+  }
+}
+
 fn Reader.add_device(edit self, line: Line) {
   [name] = line.words else fail line.misuse()
+  check_direction(line, name)
   if name.has(':') { fail line.mistake("a device's name can't contain a colon") }
   if @devices.has(name) { fail line.mistake("device {name} is declared twice") }
   @devices.add(name)
@@ -114,6 +124,7 @@ fn Reader.add_device(edit self, line: Line) {
 fn Reader.add_port(edit self, line: Line) {
   if @lab.devices.is_empty() { fail line.mistake("a port has to come after its device") }
   name = line.words.first() else fail line.misuse()
+  check_direction(line, name)
   items = line.words[1..]
     .flat_map(word => word.split(',').map(item => "{item}"))
     .filter(item => not item.is_empty())
