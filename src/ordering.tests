@@ -32,6 +32,17 @@ test "strands that join are ordered by where they came from" {
   expect crossings_in(lab, ordered(lab)) == 0
 }
 
+test "strands stay together at one end when the other end has no need to part them" {
+  lab = lab_of([
+    :trunk(0, 1, 0b1111),
+    :open_port(0, 0b0101),
+    :open_port(1, 0b1000),
+    :open_port(1, 0b1100),
+  ])
+  harness = ordered(lab)
+  expect (harness.lane_of(0, 0) - harness.lane_of(0, 2)).abs() == 1
+}
+
 test "strands that have to change sides cross just once" {
   lab = lab_of([
     :trunk(0, 1, 0b01),
