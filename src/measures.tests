@@ -20,8 +20,8 @@ pub fn crossings_in(lab: Lab, harness: Harness) -> Int {
 }
 
 // For each lane of a port, the other ports of its device that the strand goes on to.
-fn exits_by_lane(lab: Lab, harness: Harness, port: Int) -> List<List<Int>> {
-  harness.lanes(port).map(network => {
+fn exits_by_lane(lab: Lab, port: Int, lanes: [Int]) -> List<List<Int>> {
+  lanes.map(network => {
     List.filled_by(lab.ports.size, other => Int(other)).filter(other => {
       other != port
         and lab.ports[other].device == lab.ports[port].device
@@ -32,7 +32,22 @@ fn exits_by_lane(lab: Lab, harness: Harness, port: Int) -> List<List<Int>> {
 }
 
 // The exits of each run of neighboring strands that leave together.
-pub fn runs_of_exits(lab: Lab, harness: Harness, port: Int) -> List<List<Int>> {
-  runs = exits_by_lane(lab, harness, port).chunks_by(exits => exits).map(run => run[0])
+pub fn runs_of_exits(lab: Lab, port: Int, lanes: [Int]) -> List<List<Int>> {
+  runs = exits_by_lane(lab, port, lanes).chunks_by(exits => exits).map(run => run[0])
   runs.filter(exits => not exits.is_empty())
+}
+
+// Tries every order of the items, and says whether one passes. `is_good` has to pass each start of
+// a good order too, so that a bad start needn't be finished.
+pub fn has_good_order<T: Copy>(items: [T], is_good: fn([T]) -> Bool) -> Bool {
+  var starts: List<List<Int>> = [[]]
+  while starts.pop() is some(start) {
+    if not is_good(start.map(at => items[at])) { continue }
+    if start.size == items.size { return true }
+    for next in 0..items.size {
+      if not start.has(next) { starts.push(start + [Int(next)]) }
+    }
+  }
+
+  false
 }

@@ -1,4 +1,4 @@
-import ./measures { crossings_in, runs_of_exits }
+import ./measures { crossings_in, has_good_order, runs_of_exits }
 import ./placement { place }
 import ./sample_labs { Parts, lab_of }
 import ./walls { arrange }
@@ -86,10 +86,29 @@ test "strands that leave by the same ports are side by side, at one end of a cab
   lab = lab_of(parts)
   harness = ordered(lab)
   for ribbon in harness.ribbons {
-    runs_at_ends = [ribbon.from, ribbon.to].map(port => runs_of_exits(lab, harness, port))
+    runs_at_ends =
+      [ribbon.from, ribbon.to].map(port => runs_of_exits(lab, port, harness.lanes(port)))
 
     // An end where every strand stops doesn't count.
     expect runs_at_ends.all(runs => runs.is_empty())
       or runs_at_ends.any(runs => not runs.is_empty() and Set.of(runs).size == runs.size)
+  }
+}
+
+fn suits_every_end(lab: Lab, ends: [Size], lanes: [Int]) -> Bool {
+  ends.all(port => {
+    runs = runs_of_exits(lab, port, lanes)
+    Set.of(runs).size == runs.size
+  })
+}
+
+test "strands that leave together are only parted if no order of their cable suits both ends" (
+  parts: Parts,
+) {
+  lab = lab_of(parts)
+  for ribbon in ordered(lab).ribbons {
+    ends = [ribbon.from, ribbon.to]
+    expect suits_every_end(lab, ends, ribbon.networks)
+      == has_good_order(ribbon.networks, lanes => suits_every_end(lab, ends, lanes))
   }
 }

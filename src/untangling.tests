@@ -46,7 +46,8 @@ test "no strands are parted, and a crossing is only added to join some" (parts: 
   (before, after) = before_and_after(lab)
   var runs_joined = 0
   for port in 0..lab.ports.size {
-    joined = runs_of_exits(lab, before, port).size - runs_of_exits(lab, after, port).size
+    joined = runs_of_exits(lab, port, before.lanes(port)).size
+      - runs_of_exits(lab, port, after.lanes(port)).size
     expect joined >= 0
     runs_joined += joined
   }
