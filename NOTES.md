@@ -9,8 +9,8 @@
   any two ports of a device that both allow it. Tags that are rewritten, routing between networks and
   spanning tree's blocked ports aren't modeled.
 - **What if a cable's two ends want different strands together?** A cable has one order, so they can't
-  always both have it. One end always does, and the other does where the search finds a way. Keeping
-  strands together comes before removing a crossing.
+  always both have it. Both do if any order allows that, and otherwise one does. Keeping strands
+  together comes before removing a crossing. The alternative is to part them where that saves some.
 
 ## Rules that must always hold
 1. A strand crosses a cable exactly when both ports allow its network.

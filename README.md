@@ -64,7 +64,8 @@ Only tested:
   - that no strands cross within a cable, no cable runs through a device and no lines coincide;
   - that lettering stays on the page, and clear of other lettering and of the lines. This assumes a
     font no wider than DejaVu Sans Mono, with two columns for a Chinese character.
-- Strands that leave a device by the same ports lie side by side, at one end of each cable at least.
+- Strands that leave a device by the same ports lie side by side: at both ends of a cable if any order
+  allows that, and otherwise at one.
 - Crossings are reduced by a search, which doesn't always find the fewest. test/ordinary_lab.py fails
   if those in the three larger labs grow.
 - The picture is saved whole or not at all, under simulated kills, power losses and disk failures.

@@ -1,5 +1,6 @@
 // Orders the strands in each cable, so that those that leave a device together stay together and
 // few of them cross.
+import ./gathering
 import ./harness { Harness }
 import ./lab { Lab }
 import ./placement { Placement }
@@ -37,6 +38,10 @@ pub fn order_strands(lab: Lab, placement: Placement, walls: Walls) -> Harness {
     }
   }
 
+  // Gathering takes no notice of crossings. Untangling first leaves it less to move, and untangling
+  // afterward removes what it can of those that were added.
+  untangling.untangle(edit harness, lab, walls, routes, twins)
+  gathering.gather(edit harness, lab, routes, twins)
   untangling.untangle(edit harness, lab, walls, routes, twins)
   prove every cable in lab.cables { harness.carries(lab, walls, cable) } by {
     harness.carries_if_it_fits(lab, walls, cable)

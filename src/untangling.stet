@@ -47,10 +47,8 @@ pub fn untangle(
   }
 }
 
-// The group that a strand leaves with, or none if it stops at this port.
 fn Search.group_at(self, port: Int, network: Int) -> Int? {
-  route = try @routes[@lab.ports[port].device].get(network)
-  if route.goes_on_from(port) { route.group } else { none }
+  wiring.group_at(@lab, @routes, port, network)
 }
 
 // A bunch is one network with its twins, or else strands that leave together at one end.

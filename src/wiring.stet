@@ -24,6 +24,12 @@ pub fn Route.goes_on_from(self, port: Int) -> Bool {
   @branches.any(branch => branch.ports.has(port)) and @branches.sum(branch => branch.ports.size) > 1
 }
 
+// The group that a strand leaves with, or none if it stops at this port.
+pub fn group_at(lab: Lab, routes_by_device: [Map<Int, Route>], port: Int, network: Int) -> Int? {
+  route = try routes_by_device[lab.ports[port].device].get(network)
+  if route.goes_on_from(port) { route.group } else { none }
+}
+
 // Returns the route of each network that the device has.
 pub fn routes(lab: Lab, walls: Walls, device: Int) -> Map<Int, Route> {
   var found = Map<Int, Route>()
