@@ -1,0 +1,15 @@
+import arrays
+
+// How different two networks' colors look, as their distance in Oklab.
+fn difference(one: Int, other: Int) -> F64 {
+  [a, b] = arrays.map([one, other], network => {
+    (colors.parse(network_color(network)) else panic("it's a color")).to_oklab()
+  })
+
+  ((a.0 - b.0).powi(2) + (a.1 - b.1).powi(2) + (a.2 - b.2).powi(2)).sqrt()
+}
+
+// This is CSS Color 4's figure for the least difference that people notice.
+const just_noticeable = 0.02
+
+expect difference(7, 23) > just_noticeable
