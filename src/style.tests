@@ -13,3 +13,10 @@ fn difference(one: Int, other: Int) -> F64 {
 const just_noticeable = 0.02
 
 expect difference(7, 23) > just_noticeable
+
+test "no two of the first 200 networks look the same, and the first 30 are far apart" {
+  for later in 0..200 {
+    least = if later < 30 { 4 * just_noticeable } else { just_noticeable }
+    for earlier in 0..later { expect difference(earlier, later) > least }
+  }
+}
