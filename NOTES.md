@@ -34,7 +34,8 @@
   When starts tie, the device that was declared first goes on the left.
 - Ports are arranged to suit their cables, and not in the order of their names.
 - Colors and legend entries follow the order in which the networks are declared. Red is only for
-  trouble. Past 178 networks some colors repeat, and only the tags tell those networks apart.
+  trouble. Past about 30 networks the colors grow alike, and after 200 they repeat, so that only the
+  tags tell networks apart.
 - Naming a network that isn't declared is a mistake, and so is a range that holds no declared network.
   Only one mistake is reported on each run.
 - Lines end with LF or CR LF. Any other line ending between two words is a mistake.

@@ -32,14 +32,50 @@ const first_colors: List<Text> = [
   "#4a5210", "#4b2fe0", "#45b552", "#b08878",
 ]
 
-pub fn network_color(network: Int) -> Text {
-  if network < first_colors.size { return first_colors[network] }
+// Any more than this would be too alike to be worth having, so the colors then start again.
+const color_count = 200
+const palette: List<Text> = fill_palette()
 
-  // Steps of the golden ratio spread any number of hues evenly, over the part that isn't red.
-  steps = F64(network) * 0.618034
-  hue = (0.17 + 0.78 * (steps - steps.floor())) * tau
-  color = colors.oklab(0.46 + 0.08 * F64(network % 3), 0.13 * hue.cos(), 0.13 * hue.sin())
-  "#{Int(color.rgba >> 8).hex(6)}"
+pub fn network_color(network: Int) -> Text { palette[network % color_count] }
+
+// A color and its place in Oklab, where distance is how different two colors look.
+data Shade { hex: Text, lightness: F64, a: F64, b: F64 }
+
+fn Shade.new(hex: Str) -> Shade {
+  (lightness, a, b) = (colors.parse(hex) else panic("a color is written in hex")).to_oklab()
+  Shade { hex, lightness, a, b }
+}
+
+fn Shade.squared_distance(self, other: Shade) -> F64 {
+  (@lightness - other.lightness).powi(2) + (@a - other.a).powi(2) + (@b - other.b).powi(2)
+}
+
+fn Shade.suits_a_network(self) -> Bool {
+  is_reddish = -0.05 < @b.atan2(@a) / tau < 0.17
+  0.3 <= @lightness <= 0.68 and not is_reddish
+}
+
+// Each further color is the one that looks least like any before it.
+fn fill_palette() -> List<Text> {
+  candidates = List
+    .filled_by(0x1000, rgb => {
+      Shade(
+        "#" + [rgb >> 8, (rgb >> 4) & 0xf, rgb & 0xf].map(digit => (digit * 0x11).hex(2)).join("")
+      )
+    })
+    .filter(shade => shade.suits_a_network())
+
+  var chosen = copy first_colors, gaps = List.filled(candidates.size, F64.infinity())
+  for index in 0..color_count {
+    if index == chosen.size {
+      chosen.push(candidates[gaps.find_max_by(gap => gap) else panic("some colors suit")].hex)
+    }
+
+    added = Shade(chosen[index])
+    for at, shade in candidates { gaps[at] = min(gaps[at], shade.squared_distance(added)) }
+  }
+
+  chosen
 }
 
 // All of a lab's tags are as wide as its longest ID needs. The width is even, so that a tag can be
