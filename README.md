@@ -62,6 +62,8 @@ Only tested:
   - the strands, the breaks, each port's warning, and each legend entry's count, devices and ports,
     against the description;
   - that no strands cross within a cable, no cable runs through a device and no lines coincide;
+  - that strands stay in their cable's sheath, no sheath, device or socket is painted over what it
+    holds, and a break is dashed, with a red cross;
   - that lettering stays on the page, and clear of other lettering and of the lines. This assumes a
     font no wider than DejaVu Sans Mono, with two columns for a Chinese character.
 - Strands that leave a device by the same ports lie side by side: at both ends of a cable if any order

@@ -19,6 +19,8 @@ def trace(element):
             strokes[-1].append((n[0], y) if command == "H" else (x, n[0]))
         elif command in "hv":
             strokes[-1].append((x + n[0], y) if command == "h" else (x, y + n[0]))
+        elif command in "LZ":
+            strokes[-1].append(tuple(n) if command == "L" else strokes[-1][0])
         elif command == "A":  # A quarter of a circle, clockwise if n[4] is set.
             dx, dy, turn = n[5] - x, n[6] - y, 1 if n[4] else -1
             assert abs(dx) == abs(dy) == n[0]

@@ -6,6 +6,7 @@ import os
 import subprocess
 
 from lettering import check_lettering
+from paint import check_paint
 from picture import Picture, bounds, bounds_of, distance, ever_cross, overlap, segments
 
 STRAND_WIDTH = 4
@@ -193,3 +194,4 @@ def check_picture(picture, lab):
     assert picture.texts(picture.root, "title") == [lab.title or "Virtual networks"]
     check_no_shared_lines(picture)
     check_lettering(picture)
+    check_paint(picture)
