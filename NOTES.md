@@ -11,6 +11,9 @@
 - **What if a cable's two ends want different strands together?** A cable has one order, so they can't
   always both have it. Both do if any order allows that, and otherwise one does. Keeping strands
   together comes before removing a crossing. The alternative is to part them where that saves some.
+- **Should devices be placed for the fewest crossings of cables, or of strands?** Here it's cables,
+  however wide. Counting strands can halve their crossings between devices, but it sends wide trunks
+  around long hairpins instead.
 
 ## Rules that must always hold
 1. A strand crosses a cable exactly when both ports allow its network.
@@ -34,8 +37,8 @@
   When starts tie, the device that was declared first goes on the left.
 - Ports are arranged to suit their cables, and not in the order of their names.
 - Colors and legend entries follow the order in which the networks are declared. Red is only for
-  trouble. Past about 30 networks the colors grow alike, and after 200 they repeat, so that only the
-  tags tell networks apart.
+  trouble. Past about 30 networks the colors grow alike, and after 200 they repeat, so that only
+  the tags tell networks apart.
 - Naming a network that isn't declared is a mistake, and so is a range that holds no declared network.
   Only one mistake is reported on each run.
 - Lines end with LF or CR LF. Any other line ending between two words is a mistake.

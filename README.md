@@ -71,6 +71,9 @@ Only tested:
 - Crossings are reduced by a search, which doesn't always find the fewest. test/ordinary_lab.py fails
   if those in the three larger labs grow.
 - The picture is saved whole or not at all, under simulated kills, power losses and disk failures.
+- `--out` never replaces the description, however the two are named.
+- No two of the first 200 networks have colors that look the same, by their distance in Oklab. This
+  doesn't allow for color blindness.
 - Size: 2,000 devices, or all 4,094 VLANs, take seconds. The picture is then too large to read.
 
 Indexes and arithmetic that aren't proved safe are checked at run time.
