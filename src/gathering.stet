@@ -3,7 +3,6 @@
 // Where a group at one end partly overlaps a group at the other, the strands that they share link
 // them, and have to lie between the rest of the two. A group has only two edges, so there's an
 // order just when the links join the groups in chains, with no fork and no ring.
-import arrays
 import ./harness { Harness }
 import ./lab { Lab }
 import ./wiring { Route }
@@ -20,12 +19,10 @@ pub fn gather(edit harness: Harness, lab: Lab, routes: [Map<Int, Route>], twins:
     ports = [harness.ribbons[ribbon].from, harness.ribbons[ribbon].to]
     var bundles = Map<Int, Bundle>()
     for network in harness.lanes(ports[0]) {
-      bundles[network] = arrays.map([0, 1], end => {
-        group = wiring.group_at(lab, routes, ports[end], network)
-
-        // A strand that stops here belongs only with its twins.
-        Group { end, number: group else (-1 - twins[network]) }
-      })
+      // A strand that stops at a port belongs only with its twins there.
+      alone = -1 - twins[network]
+      groups = ports.map(port => wiring.group_at(lab, routes, port, network) else alone)
+      bundles[network] = [Group { end: 0, number: groups[0] }, Group { end: 1, number: groups[1] }]
     }
 
     order = line_up(bundles.values()) else continue

@@ -57,13 +57,16 @@ fn Shade.suits_a_network(self) -> Bool {
 
 // Each further color is the one that looks least like any before it.
 fn fill_palette() -> List<Text> {
-  candidates = List
-    .filled_by(0x1000, rgb => {
-      Shade(
-        "#" + [rgb >> 8, (rgb >> 4) & 0xf, rgb & 0xf].map(digit => (digit * 0x11).hex(2)).join("")
-      )
-    })
-    .filter(shade => shade.suits_a_network())
+  levels = List.filled_by(16, digit => (digit * 0x11).hex(2))
+  var candidates = List<Shade>()
+  for red in levels {
+    for green in levels {
+      for blue in levels {
+        shade = Shade("#{red}{green}{blue}")
+        if shade.suits_a_network() { candidates.push(shade) }
+      }
+    }
+  }
 
   var chosen = copy first_colors, gaps = List.filled(candidates.size, F64.infinity())
   for index in 0..color_count {

@@ -1,11 +1,10 @@
-import arrays
+fn in_oklab(network: Int) -> (F64, F64, F64) {
+  (colors.parse(network_color(network)) else panic("it's a color")).to_oklab()
+}
 
-// How different two networks' colors look, as their distance in Oklab.
+// How different two networks' colors look.
 fn difference(one: Int, other: Int) -> F64 {
-  [a, b] = arrays.map([one, other], network => {
-    (colors.parse(network_color(network)) else panic("it's a color")).to_oklab()
-  })
-
+  (a, b) = (in_oklab(one), in_oklab(other))
   ((a.0 - b.0).powi(2) + (a.1 - b.1).powi(2) + (a.2 - b.2).powi(2)).sqrt()
 }
 
