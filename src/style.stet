@@ -47,7 +47,8 @@ fn Shade.new(hex: Str) -> Shade {
 }
 
 fn Shade.squared_distance(self, other: Shade) -> F64 {
-  (@lightness - other.lightness).powi(2) + (@a - other.a).powi(2) + (@b - other.b).powi(2)
+  (lightness, a, b) = (@lightness - other.lightness, @a - other.a, @b - other.b)
+  lightness * lightness + a * a + b * b
 }
 
 fn Shade.suits_a_network(self) -> Bool {
