@@ -1,19 +1,7 @@
 # Notes
 
 ## Open questions about the spec
-- **Which devices count toward a network's islands?** The spec doesn't say. Here it's every device
-  that has a port that allows the network, cabled or not. So a device that's cut off is an island of
-  its own, a device that has nothing to do with the network isn't one, and a network that no port
-  allows has 0 islands.
-- **Does a device join all of its ports?** Here it does, as a switch would: a network passes between
-  any two ports of a device that both allow it. Tags that are rewritten, routing between networks and
-  spanning tree's blocked ports aren't modeled.
-- **What if a cable's two ends want different strands together?** A cable has one order, so they can't
-  always both have it. Both do if any order allows that, and otherwise one does. Keeping strands
-  together comes before removing a crossing. The alternative is to part them where that saves some.
-- **Should devices be placed for the fewest crossings of cables, or of strands?** Here it's cables,
-  however wide. Counting strands can halve their crossings between devices, but it sends wide trunks
-  around long hairpins instead.
+None.
 
 ## Rules that must always hold
 1. A strand crosses a cable exactly when both ports allow its network.
@@ -28,8 +16,33 @@
 7. A mistake in the lab's description is refused with its line number, and nothing is drawn.
 8. Lettering stays on the page, and clear of other lettering and of the lines. Only a tag sits on its
    strand.
+9. Allowing the network at a fix's ports always meets the need, and no fewer ports would.
+10. The report, the picture and the legend's islands always agree on whether a need is met.
+11. `--only` never changes a shown network's islands, breaks or fixes.
+
+With `--only`, rules 1, 2 and 4 are about the networks that are shown.
 
 ## Other rules
+- A network's islands are made of every device that has a port that allows it, cabled or not. So a
+  device that's cut off is an island of its own, and a network that no port allows has 0 islands.
+- A device joins all of its ports, as a switch would. Tags that are rewritten, routing between networks
+  and spanning tree's blocked ports aren't modeled.
+- If no order of a cable keeps strands together at both of its ends, one end has its way. Keeping
+  strands together comes before removing a crossing.
+- Devices are placed for the fewest crossings of cables, however many strands they have.
+- Needs go by line, then by the order in which networks are declared, then by devices as written. A
+  repeated need, either way round, counts once, as first written.
+- Among fixes that tie, the one whose first port was declared earliest wins, then its second, and so on.
+- A lab has needs if its description does. If `--only` hides them all, the count is 0 of 0, `--check`
+  exits with 0, and the breaks are still gray.
+- A port's label lists every ID that a fix would allow there, however many. Its red breaks and its
+  gray ones get a warning each.
+- A count of several islands is red in the legend, whether or not a need fails.
+- The picture only mentions hidden networks if there are some.
+- The list after `--only` is checked against the description, so a mistake there is reported first.
+- The report shows a control character in a name as U+FFFD, so that it can't act on a terminal.
+- The legend's entries run down each column and then across. The columns are equally wide, as short as
+  they can be, and together no wider than the drawing of the devices and cables.
 - Networks that exactly the same ports allow lie side by side in every cable.
 - The same description always gives the same picture. The searches stop after a fixed amount of work,
   and never by the clock.
@@ -44,5 +57,5 @@
 - Lines end with LF or CR LF. Any other line ending between two words is a mistake.
 - A device's or a port's name can't contain an invisible mark that changes the direction of text.
 - An empty description is an empty lab, and is drawn as one.
-- The picture is saved whole or not at all, and `--out` is refused if it names the file that holds the
-  description, whether that's FILE or standard input.
+- The picture or the report is saved whole or not at all, and `--out` is refused if it names the file
+  that holds the description, whether that's FILE or standard input.
