@@ -24,11 +24,16 @@ can't be read, and with 3 if the picture can't be saved. A broken network isn't 
       port eth1 20               # A port needs no cable.
 
     cable switch:1 server:eth0
+    need 10,20 server switch     # networks, a device, and the devices that it must reach
 
 A port allows `all`, `none`, or a list of IDs and ranges such as `10,20-29`. A range means the
 declared networks within it. A port belongs to the device above it, and other lines can come in any
 order. Names have no spaces, and a device's has no colon. Cables may run in parallel, form loops, or
 join two ports of one device.
+
+A need's networks are one word: `all`, or IDs and ranges. On each of them, its first device must reach
+each of the others. Each network and pair of devices is one need, which is met when both are in one of
+that network's islands. A repeated need counts once, either way round.
 
 ## Reading the picture
 - A port is a stack of tags, one for each network that it allows.

@@ -9,12 +9,16 @@ pub data Port { device: Size, name: Text, allowed: Set<Int> }
 // The two ports that a cable joins.
 pub data Cable { from: Size, to: Size }
 
+// The network has to reach from one device to the other.
+pub data Need { network: Int, from: Size, to: Size }
+
 pub data Lab {
   title: Text = "",
   networks: List<Network> = [],
   devices: List<Text> = [],
   ports: List<Port> = [],
   cables: List<Cable> = [],
+  needs: List<Need> = [],
 }
 
 pub spec fn Cable.joins(self, a: Int, b: Int) -> Bool {

@@ -1,6 +1,6 @@
 // Reads a lab's description. README.md gives the format.
 import unicode
-import ./lab { Cable, Lab, Network, Port }
+import ./lab { Cable, Lab, Need, Network, Port }
 
 pub data Mistake { line_number: Int, message: Text }
 
@@ -10,6 +10,7 @@ table Keyword | usage: Str {
   device      | "device NAME"
   port        | "port NAME NETWORKS"
   cable       | "cable DEVICE:PORT DEVICE:PORT"
+  need        | "need NETWORKS DEVICE DEVICE..."
 }
 
 data Line { number: Int, keyword: Keyword, words: List<Text> }
@@ -22,9 +23,10 @@ fn Line.misuse(self) -> Mistake { @mistake("expected `{@keyword.usage}`") }
 type Reader {
   lab: Lab = Lab {},
   networks: Map<Int, Size> = Map(),
-  devices: Set<Text> = Set(),
+  devices: Map<Text, Size> = Map(),
   ports: Map<Text, Size> = Map(),
   cabled_on_line: Map<Size, Int> = Map(),
+  needs: Set<Need> = Set(),
 }
   claim @lab.has_sound_cabling()
   claim every _, port in @ports { port < @lab.ports.size }
@@ -48,12 +50,13 @@ pub fn parse(source: [u8]) -> Lab {
       :title => reader.set_title(line)
       :device => reader.add_device(line)
       :port => reader.add_port(line)
-      :network | :cable => {}
+      :network | :cable | :need => {}
     }
   }
 
   for line in lines {
     if line.keyword is :cable { reader.add_cable(line) }
+    if line.keyword is :need { reader.add_needs(line) }
   }
 
   reader.lab
@@ -74,7 +77,7 @@ fn split_lines(source: [u8]) -> List<Line> {
     first = words.first() else continue
     keyword = Keyword.from_name(first) else fail Mistake {
       line_number: number,
-      message: "expected title, network, device, port or cable, but found `{first}`",
+      message: "expected title, network, device, port, cable or need, but found `{first}`",
     }
 
     lines.push(Line { number, keyword, words: words[1..].map(word => "{word}") })
@@ -117,7 +120,7 @@ fn Reader.add_device(edit self, line: Line) {
   check_direction(line, name)
   if name.has(':') { fail line.mistake("a device's name can't contain a colon") }
   if @devices.has(name) { fail line.mistake("device {name} is declared twice") }
-  @devices.add(name)
+  @devices[name] = @lab.devices.size
   @lab.devices.push(name)
 }
 
@@ -125,9 +128,7 @@ fn Reader.add_port(edit self, line: Line) {
   if @lab.devices.is_empty() { fail line.mistake("a port has to come after its device") }
   name = line.words.first() else fail line.misuse()
   check_direction(line, name)
-  items = line.words[1..]
-    .flat_map(word => word.split(',').map(item => "{item}"))
-    .filter(item => not item.is_empty())
+  items = line.words[1..].flat_map(word => items_in(word))
   if items.is_empty() { fail line.misuse() }
 
   allowed = @allowed_networks(line, items)
@@ -136,6 +137,10 @@ fn Reader.add_port(edit self, line: Line) {
   full_name = @lab.port_name(port)
   if @ports.has(full_name) { fail line.mistake("port {full_name} is declared twice") }
   @ports[full_name] = port
+}
+
+fn items_in(word: Str) -> List<Text> {
+  word.split(',').map(item => "{item}").filter(item => not item.is_empty())
 }
 
 fn Reader.allowed_networks(self, line: Line, items: [Text]) -> Set<Int> {
@@ -172,10 +177,14 @@ fn Reader.add_cable(edit self, line: Line) {
   @lab.cables.push(cable)
 }
 
+fn Reader.device_named(self, line: Line, name: Str) -> Size {
+  @devices.get(name) else fail line.mistake("device {name} isn't declared")
+}
+
 // Returns the port with this name, which no other cable can then use.
 fn Reader.plug_in(edit self, line: Line, name: Str) -> Size {
   (device, some(_)) = name.cut(':') else fail line.misuse()
-  if not @devices.has(device) { fail line.mistake("device {device} isn't declared") }
+  _ = @device_named(line, device)
   port = @ports.get(name) else fail line.mistake("port {name} isn't declared")
   if @cabled_on_line.get(port) is some(earlier) {
     fail line.mistake("port {name} already has the cable on line {earlier}")
@@ -183,4 +192,29 @@ fn Reader.plug_in(edit self, line: Line, name: Str) -> Size {
 
   @cabled_on_line[port] = line.number
   port
+}
+
+// Reads a need's NETWORKS, and returns them in the order in which they were declared.
+fn Reader.listed_networks(self, line: Line, word: Str) -> List<Int> {
+  items = items_in(word)
+  if items.is_empty() or items.has("none") {
+    fail line.mistake("expected `all`, or IDs and ranges such as 10,20-29, but found `{word}`")
+  }
+
+  @allowed_networks(line, items).keys().sorted()
+}
+
+fn Reader.add_needs(edit self, line: Line) {
+  [list, first, _, ..] = line.words else fail line.misuse()
+  networks = @listed_networks(line, list)
+  from = @device_named(line, first)
+  others = line.words[2..].map(name => @device_named(line, name))
+  if others.has(from) { fail line.mistake("device {first} is paired with itself") }
+
+  for network in networks {
+    for to in others {
+      either_way = Need { network, from: min(from, to), to: max(from, to) }
+      if @needs.add(either_way) { @lab.needs.push(Need { network, from, to }) }
+    }
+  }
 }

@@ -36,10 +36,35 @@ test "a range includes both of its ends" {
 
 expect parse("") == Lab {}
 
+test "needs go by line, network and device, and one that's repeated counts once" {
+  lab = parse("""
+    need 10,30 b c a c
+    device a
+    need all a b
+      port 1 all
+    device b
+    device c
+    network 30
+    network 10
+    network 20
+    need 15-25 c a
+    """)
+
+  expect lab.ports.size == 1
+  expect lab.needs.map(need => {
+    "{lab.networks[need.network].id} {lab.devices[need.from]} {lab.devices[need.to]}"
+  }) == ["30 b c", "30 b a", "10 b c", "10 b a", "20 a b", "20 c a"]
+}
+
+test "a need's devices are checked even if there's no network" {
+  expect parse("device a\ndevice b\nneed all a b").needs.is_empty()
+  expect parse("device a\nneed all a b") fails Mistake { line_number: 2, .. }
+}
+
 test "a mistake is refused with its line number" {
   start = "network 10\ndevice a\nport 1 10\nport 2 10\nport 3 10\ncable a:1 a:2\ntitle t\n"
   (line, message) = each(
-    ("switch b", "expected title, network, device, port or cable, but found `switch`"),
+    ("switch b", "expected title, network, device, port, cable or need, but found `switch`"),
     ("title", "expected `title TEXT`"),
     ("title u", "the lab already has a title"),
     ("network", "expected `network ID [LABEL]`"),
@@ -62,6 +87,19 @@ test "a mistake is refused with its line number" {
     ("cable a:3 a:4", "port a:4 isn't declared"),
     ("cable a:3 a:3", "a cable needs two different ports"),
     ("cable a:3 a:2", "port a:2 already has the cable on line 6"),
+    ("need", "expected `need NETWORKS DEVICE DEVICE...`"),
+    ("need 10 a", "expected `need NETWORKS DEVICE DEVICE...`"),
+    ("need 10 a # b", "expected `need NETWORKS DEVICE DEVICE...`"),
+    ("need 11 a b\ndevice b", "network 11 isn't declared"),
+    ("need 11-19 a b\ndevice b", "no network is declared in the range 11-19"),
+    ("need 10,all a b\ndevice b", "`all` has to stand alone"),
+    ("need none a b", "expected `all`, or IDs and ranges such as 10,20-29, but found `none`"),
+    ("need , a b", "expected `all`, or IDs and ranges such as 10,20-29, but found `,`"),
+    ("need 10, 10 a", "device 10 isn't declared"),
+    ("need 10 a b", "device b isn't declared"),
+    ("need 10 b a", "device b isn't declared"),
+    ("need 10 a a", "device a is paired with itself"),
+    ("need 10 a b a\ndevice b", "device a is paired with itself"),
   )
 
   expect parse("{start}{line}") fails Mistake { line_number: 8, message }
