@@ -6,9 +6,11 @@ the devices, orders the strands to limit crossings, and shows exactly where a ne
     stet release -o out/strands
     out/strands examples/lab.txt -o lab.svg
     out/strands < examples/lab.txt > lab.svg
+    out/strands --check examples/lab.txt
 
 It exits with 1 for a mistake in the lab's description, with 2 for a wrong option or a file that
-can't be read, and with 3 if the picture can't be saved. A broken network isn't an error.
+can't be read, and with 3 if the output can't be saved. A broken network isn't an error, and
+a failing need is only one for `--check`, which then exits with 4.
 
 ## Describing a lab
 
@@ -34,6 +36,21 @@ join two ports of one device.
 A need's networks are one word: `all`, or IDs and ranges. On each of them, its first device must reach
 each of the others. Each network and pair of devices is one need, which is met when both are in one of
 that network's islands. A repeated need counts once, either way round.
+
+## Checking the needs
+`--check` writes a report in place of the picture. It has a line for each failing need, and the count:
+
+    105 generator to dut5: allow at tor2:up1
+    20 pxe to nas: allow at core:4, edge:up
+    20 pxe to spare: no cables join them
+    needs met: 11 of 14
+
+A need's fix is the fewest ports that would also have to allow the network, in the order passed from
+the first device to the second. Ties go to the ports that were declared earliest. Each fix is worked
+out alone, on the lab as described, so making one may shorten another.
+
+**A fix may pass through any device, even a host,** since every device is taken to join its ports as a
+switch would. Before you make one, check that the devices on its way really do bridge.
 
 ## Reading the picture
 - A port is a stack of tags, one for each network that it allows.

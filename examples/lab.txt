@@ -62,3 +62,7 @@ cable rack-b:1 firewall-2:eth0
 cable rack-b:2 tap:eth0
 cable services:1 nas:bond0
 cable services:2 analyzer:eth0
+
+need 10 traffic-gen firewall-1 firewall-2 balancer nas
+need 20,30 traffic-gen firewall-1 firewall-2
+need 50 firewall-1 firewall-2

@@ -38,7 +38,7 @@ proof fn travel_needs_the_network(lab: Lab, network: Int, count: Int, a: Int, b:
 }
 
 // For each device, returns the first device that the network can travel to from there.
-fn first_reachable(lab: Lab, network: Int) -> List<Int> {
+pub fn first_reachable(lab: Lab, network: Int) -> List<Int> {
   spec size = lab.devices.size
   claim result.size == size
   claim every a in 0..size { 0 <= result[a] <= a and result[result[a]] == result[a] }

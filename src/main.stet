@@ -1,14 +1,16 @@
-// strands [FILE] [-o OUT]
+// strands [FILE] [-o OUT] [--check]
 import cli
 import io
 import system
 import ./page
 import ./parse { parse }
+import ./report { Report }
 
 // Draws each virtual network in a lab as a colored strand along the cables, as SVG.
 data Options {
   file: cli.FileOrDash?,  // the lab's description (default: standard input)
-  out: cli.FileOrDash?,   // where to save the SVG (default: standard output)
+  out: cli.FileOrDash?,  // where to save the SVG or the report (default: standard output)
+  check: Bool,  // report the needs that fail in place of drawing, and exit with 4 if any do
 }
 
 Options is cli.Cli { file as "FILE", out as "-o --out OUT" }
@@ -30,15 +32,19 @@ fn read_input(file: Path?, out: Path?) -> List<u8> {
   io.reader_or_stdin(file).read_all()
 }
 
-fn run(options: Options) {
+// Returns the exit code.
+fn run(options: Options) -> u8 {
   out = options.out?.path()
   source = read_input(options.file?.path(), out) catch io.Error(e) { fail Failure.bad_input("{e}") }
   lab = parse(source) catch mistake {
     fail Failure.bad_lab("line {mistake.line_number}: {mistake.message}")
   }
 
-  svg = page.svg(lab)
-  io.save_or_print(out, add => add(svg)) catch e { fail Failure.write_failed("{e}") }
+  report = Report(lab)
+  output = if options.check { report.text(lab) } else { page.svg(lab) }
+  io.save_or_print(out, add => add(output)) catch e { fail Failure.write_failed("{e}") }
+
+  if options.check and not report.is_all_met() { 4 } else { 0 }
 }
 
 // Prints the message on standard error, with any control characters escaped, and returns the code.
@@ -49,12 +55,10 @@ fn report_error(exit_code: u8, message: Str) -> u8 {
 fn main() -> u8 {
   options = cli.read<Options>("strands") catch e { return cli.report(e) }
   run(options) catch failure {
-    return match failure {
+    match failure {
       :bad_lab(message) => report_error(1, message)
       :bad_input(message) => report_error(2, message)
       :write_failed(message) => report_error(3, message)
     }
   }
-
-  0
 }

@@ -11,6 +11,28 @@ const split_lab = """
   cable a:1 b:1
   """
 
+const office = """
+  network 30
+  network 10
+  network 20
+  device pxe
+    port eth0 all
+  device core
+    port 1 all
+    port 4 10
+  device edge
+    port up 10
+    port 1 10
+  device nas
+    port eth0 10,20
+  device spare
+    port eth0 all
+  cable pxe:eth0 core:1
+  cable edge:up core:4
+  cable edge:1 nas:eth0
+
+  """
+
 fn with_tool(scene: fn()) {
   files = [("lab.txt", split_lab), ("typo.txt", "device a\nport 1 10"), ("old.svg", "old")]
   scenarios.run(main, autostart: false, files: files.map(x => (x.0, x.1.bytes)), scene)
@@ -74,5 +96,37 @@ test "a file that can't be read or written has its own exit code" with scenarios
       == CommandResult { exit_code: 2, stderr: "strands: \"x\": no such file or folder\n" }
     expect run_command("lab.txt -o x/y.svg")
       == CommandResult { exit_code: 3, stderr: "strands: \"x/y.svg\": no such file or folder\n" }
+  })
+}
+
+test "--check lists the needs that fail, in order, and exits with 4" with scenarios {
+  lab = office + "need 20 nas pxe\nneed all pxe spare nas\n"
+  stdout = """
+    20 nas to pxe: allow at edge:1, edge:up, core:4
+    30 pxe to spare: no cables join them
+    30 pxe to nas: allow at core:4, edge:up, edge:1, nas:eth0
+    10 pxe to spare: no cables join them
+    20 pxe to spare: no cables join them
+    needs met: 1 of 6
+
+    """
+
+  with_tool(() => {
+    expect run_command("--check", input: lab) == CommandResult { exit_code: 4, stdout }
+    expect run_command("--check -o report.txt", input: lab) == CommandResult { exit_code: 4 }
+    expect read_file("report.txt") == stdout
+  })
+}
+
+test "only a check of a failing need exits with 4" with scenarios {
+  failing = office + "need 20 nas pxe"
+  with_tool(() => {
+    expect run_command("--check", input: office + "need 10 nas pxe")
+      == CommandResult { stdout: "needs met: 1 of 1\n" }
+    expect run_command("--check lab.txt") == CommandResult { stdout: "needs met: 0 of 0\n" }
+    expect run_command("", input: failing).exit_code == 0
+    expect run_command("--check typo.txt").exit_code == 1
+    expect run_command("--check lab.txt -o lab.txt").exit_code == 2
+    expect run_command("--check -o x/y.txt", input: failing).exit_code == 3
   })
 }

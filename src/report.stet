@@ -1,0 +1,63 @@
+// Checks a lab's needs, and words what it finds.
+import printf
+import ./fixes { Fix, fixes_from }
+import ./islands { first_reachable }
+import ./lab { Lab, Need }
+
+// A need that fails. It has no fix if no cables join its devices.
+pub data Unmet { need: Need, fix: Fix? }
+
+pub data Report { need_count: Size, unmet: List<Unmet> }
+
+pub fn Report.new(lab: Lab) -> Report {
+  failing = failing_needs(lab, lab.needs)
+  fixes = fixes_for(lab, failing)
+  Report {
+    need_count: lab.needs.size,
+    unmet: failing.map(need => {
+      Unmet { need, fix: fixes.get(need) else panic("every failing need was searched") }
+    }),
+  }
+}
+
+fn failing_needs(lab: Lab, needs: [Need]) -> List<Need> {
+  var firsts_by_network = Map<Int, List<Int>>(), failing = List<Need>()
+  for need in needs {
+    firsts =
+      firsts_by_network.get_or_insert_by(need.network, () => first_reachable(lab, need.network))
+    if firsts[need.from] != firsts[need.to] { failing.push(need) }
+  }
+
+  failing
+}
+
+// One search serves all the needs that have the same network and first device.
+fn fixes_for(lab: Lab, needs: [Need]) -> Map<Need, Fix?> {
+  var fixes = Map<Need, Fix?>()
+  for (network, from), group in needs.group_by(need => (need.network, need.from)) {
+    found = fixes_from(lab, network, from)
+    for need in group { fixes[need] = found[need.to] }
+  }
+
+  fixes
+}
+
+pub fn Report.is_all_met(self) -> Bool { @unmet.is_empty() }
+
+pub fn Report.count_line(self) -> Text { "needs met: {@need_count - @unmet.size} of {@need_count}" }
+
+pub fn Unmet.line(self, lab: Lab) -> Text {
+  advice = if @fix is some(ports) {
+    "allow at {ports.map(port => lab.port_name(port)).join(", ")}"
+  } else {
+    "no cables join them"
+  }
+
+  "{lab.networks[@need.network].id} {lab.devices[@need.from]} to {lab.devices[@need.to]}: {advice}"
+}
+
+// What `--check` writes. It may well go to a terminal, which a name mustn't be able to control.
+pub fn Report.text(self, lab: Lab) -> Text {
+  lines = @unmet.map(unmet => printf.replace_control_chars(unmet.line(lab))) + [@count_line()]
+  lines.join("\n") + "\n"
+}
