@@ -53,6 +53,7 @@ out alone, on the lab as described, so making one may shorten another.
 switch would. Before you make one, check that the devices on its way really do bridge.
 
 ## Reading the picture
+- If the lab has needs, the report's lines are under the title, with the count first.
 - A port is a stack of tags, one for each network that it allows.
 - A solid strand crosses its cable. A dashed one leaves the port that allows it, and stops at a red
   cross in front of the port that doesn't.

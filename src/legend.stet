@@ -61,10 +61,10 @@ pub fn draw(lab: Lab) -> Figure {
   tag_width = style.tag_width_in(lab)
   swatch_width = tag_width + 2 * swatch_overhang
   label_x = swatch_width + column_gap / 2
-  count_x = label_x + widest(:name, lab.networks.map(network => network.label)) + column_gap
-  detail_x = count_x + widest(:name, entries.map(entry => entry.count_text())) + column_gap
+  count_x = label_x + Font.name.widest(lab.networks.map(network => network.label)) + column_gap
+  detail_x = count_x + Font.name.widest(entries.map(entry => entry.count_text())) + column_gap
   details = entries.flat_map(entry => entry.details.map(detail => detail.text))
-  width = detail_x + column_gap + widest(:note, details)
+  width = detail_x + column_gap + Font.note.widest(details)
 
   var parts = List<Html>(), top = 0
   for index, entry in entries {
@@ -136,5 +136,3 @@ fn draw_details(details: [Detail], left: Int, first_y: Int) -> List<Html> {
 
   parts
 }
-
-fn widest(font: Font, texts: [Text]) -> Int { texts.map(text => font.width_of(text)).max() else 0 }

@@ -41,7 +41,7 @@ fn run(options: Options) -> u8 {
   }
 
   report = Report(lab)
-  output = if options.check { report.text(lab) } else { page.svg(lab) }
+  output = if options.check { report.text(lab) } else { page.svg(lab, report) }
   io.save_or_print(out, add => add(output)) catch e { fail Failure.write_failed("{e}") }
 
   if options.check and not report.is_all_met() { 4 } else { 0 }

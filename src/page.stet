@@ -3,16 +3,19 @@ import markup
 import ./diagram
 import ./lab { Lab }
 import ./legend
-import ./style { Font }
+import ./report { Report }
+import ./style { Figure, Font }
 
 const margin = 28
 const title_height = 36
+const line_height = 20
 
-pub fn svg(lab: Lab) -> Text {
+pub fn svg(lab: Lab, report: Report) -> Text {
   proved require lab.has_sound_cabling()
 
   title = if lab.title.is_empty() { "Virtual networks" } else { lab.title[..] }
-  figures = [diagram.draw(lab), legend.draw_key(), legend.draw(lab)]
+  var figures: List<Figure> = [diagram.draw(lab), legend.draw_key(), legend.draw(lab)]
+  if not lab.needs.is_empty() { figures.insert(0, draw_report(lab, report)) }
 
   var parts = List<Html>(), y = margin + title_height, widest = Font.title.width_of(title)
   for figure in figures {
@@ -32,4 +35,19 @@ pub fn svg(lab: Lab) -> Text {
     """
 
   page.xml()
+}
+
+fn draw_report(lab: Lab, report: Report) -> Figure {
+  lines = [report.count_line()] + report.unmet.map(unmet => unmet.line(lab))
+  draw_lines(lines, if report.is_all_met() { "name report" } else { "name report alert" })
+}
+
+fn draw_lines(lines: [Text], class: Str) -> Figure {
+  var parts = List<Html>()
+  for index, line in lines {
+    y = index * line_height + Font.name.size
+    parts.push("<text class=\"{class}\" x=\"0\" y=\"{y}\">{line}</text>\n")
+  }
+
+  Figure { markup: "{parts}", width: Font.name.widest(lines), height: lines.size * line_height }
 }

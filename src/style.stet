@@ -25,6 +25,8 @@ pub fn Font.width_of(self, text: Str) -> Int {
   ((unicode.display_width(text) + controls) * @size * 61).ceil_div(100)
 }
 
+pub fn Font.widest(self, texts: [Text]) -> Int { texts.map(text => @width_of(text)).max() else 0 }
+
 // These are dark enough for white lettering. None is red, which is kept for breaks.
 const first_colors: List<Text> = [
   "#1f6fd0", "#e07b00", "#169350", "#8a45c9", "#0099ad", "#d1429a", "#8a5a2b", "#7d9400",

@@ -5,15 +5,12 @@ import itertools
 import os
 import subprocess
 
-from lettering import check_lettering
-from paint import check_paint
+from lettering import check_lettering, style_of
+from needs_model import Report, device_of
+from paint import check_paint, is_red
 from picture import Picture, bounds, bounds_of, distance, ever_cross, overlap, segments
 
 STRAND_WIDTH = 4
-
-
-def device_of(port):
-    return port.split(":")[0]
 
 
 @dataclasses.dataclass
@@ -24,11 +21,13 @@ class Lab:
     spellings: dict  # How the description gives a port's IDs, if not as a plain list.
     labels: dict = dataclasses.field(default_factory=dict)
     title: str = ""
+    needs: list = dataclasses.field(default_factory=list)  # A network and two devices, with no repeats.
 
     def describe(self):
         lines = [f"title {self.title}"] if self.title else []
         lines += [f"network {network} {self.labels.get(network, '')}" for network in self.ids]
         lines += [f"cable {a} {b}" for a, b in self.cables]
+        lines += [f"need {network} {a} {b}" for network, a, b in self.needs]
         for device in sorted({device_of(port) for port in self.ports}):
             lines.append(f"device {device}")
             for port, allowed in self.ports.items():
@@ -160,8 +159,29 @@ def check_no_shared_lines(picture):
                 assert owner == other or not overlap(area, other_area)
 
 
+def check_report(picture, lab, report):
+    text = "".join(f"{line}\n" for line in report.lines + [report.count])
+    assert run(lab.describe(), "--check") == (4 if report.lines else 0, text)
+
+    top_figure = picture.root.find("{*}g")
+    drawn = [report.count] + report.lines if lab.needs else []
+    assert picture.texts(top_figure, "report") == picture.texts(picture.root, "report") == drawn
+    heights = [int(line.get("y")) for line in picture.all(top_figure, "report")]
+    assert heights == sorted(heights)
+    for line in picture.all(top_figure, "report"):
+        assert is_red(style_of(picture, line).get("fill", "#000000")) == bool(report.lines)
+
+
+def run(description, *options):
+    """Returns the exit code and the output."""
+    done = subprocess.run([os.environ["PROGRAM"], *options], input=description.encode(), stdout=subprocess.PIPE)
+    return done.returncode, done.stdout.decode()
+
+
 def draw(description):
-    return Picture(subprocess.check_output([os.environ["PROGRAM"]], input=description.encode()))
+    exit_code, svg = run(description)
+    assert exit_code == 0
+    return Picture(svg)
 
 
 def check(lab):
@@ -177,6 +197,8 @@ def check(lab):
 
 def check_picture(picture, lab):
     ids, ports, cables = lab.ids, lab.ports, lab.cables
+    report = Report(lab)
+    check_report(picture, lab, report)
     assert list(picture.legend) == ids and len(picture.network_of) == len(ids)
     assert {port: set(tags) for port, tags in picture.tags.items()} == ports
     assert sorted(picture.cables) == sorted(cables)

@@ -64,11 +64,21 @@ def wordy_lab(rng):
     return Lab(ids, ports, cables, {}, {network: phrase() for network in ids}, phrase())
 
 
+def with_needs(rng, lab):
+    pairs = itertools.combinations(sorted(set(map(device_of, lab.ports))), 2)
+    needs = [(network, *rng.sample(pair, 2)) for pair in pairs for network in lab.ids]
+    lab.needs = rng.sample(needs, min(len(needs), rng.choice([1, 3, 20])))
+    return lab
+
+
 lab_count = int(os.environ.get("LAB_COUNT", 150))
 for seed in range(lab_count):
     check(random_lab(random.Random(seed)))
 for seed in range(lab_count // 3):
     check(wordy_lab(random.Random(lab_count + seed)))
+for seed in range(lab_count):
+    rng = random.Random(2 * lab_count + seed)
+    check(with_needs(rng, wordy_lab(rng) if seed % 4 == 0 else random_lab(rng)))
 
 # XML forbids these characters, so each is drawn as U+FFFD, which needs room like any other.
 for character in "\x00\x1b\uffff":

@@ -1,0 +1,35 @@
+"""Works out a lab's report slowly, from the words of README.md."""
+
+
+def device_of(port):
+    return port.split(":")[0]
+
+
+def paths(lab, visited, goal):
+    """Yields the ports along each path of cables that goes on to the goal, and revisits no device."""
+    if visited[-1] == goal:
+        yield []
+        return
+    for cable in lab.cables:
+        for near, far in (cable, cable[::-1]):
+            if device_of(near) == visited[-1] and device_of(far) not in visited:
+                for rest in paths(lab, visited + [device_of(far)], goal):
+                    yield [near, far] + rest
+
+
+def fix_for(lab, network, a, b):
+    """Returns no ports if the need is met, and None if no cables join its devices."""
+    declared = sorted(lab.ports, key=device_of)
+    fixes = ([port for port in path if network not in lab.ports[port]] for path in paths(lab, [a], b))
+    return min(fixes, key=lambda fix: (len(fix), [declared.index(port) for port in fix]), default=None)
+
+
+class Report:
+    def __init__(self, lab):
+        self.lines = []
+        for network, a, b in lab.needs:
+            fix = fix_for(lab, network, a, b)
+            if fix != []:
+                advice = f"allow at {', '.join(fix)}" if fix else "no cables join them"
+                self.lines.append(f"{network} {a} to {b}: {advice}")
+        self.count = f"needs met: {len(lab.needs) - len(self.lines)} of {len(lab.needs)}"
