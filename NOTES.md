@@ -36,7 +36,7 @@ With `--only`, rules 1, 2 and 4 are about the networks that are shown.
 - A lab has needs if its description does. If `--only` hides them all, the count is 0 of 0, `--check`
   exits with 0, and the breaks are still gray.
 - A port's label lists every ID that a fix would allow there, however many. Its red breaks and its
-  gray ones get a warning each.
+  gray ones get a warning each, as in "blocks 105; allow 105; also blocks 18 networks".
 - A count of several islands is red in the legend, whether or not a need fails.
 - The picture only mentions hidden networks if there are some.
 - The list after `--only` is checked against the description, so a mistake there is reported first.

@@ -55,8 +55,10 @@ switch would. Before you make one, check that the devices on its way really do b
 ## Reading the picture
 - If the lab has needs, the report's lines are under the title, with the count first.
 - A port is a stack of tags, one for each network that it allows.
-- A solid strand crosses its cable. A dashed one leaves the port that allows it, and stops at a red
+- A solid strand crosses its cable. A dashed one leaves the port that allows it, and stops at a
   cross in front of the port that doesn't.
+- Each port in a fix is labeled in red with "allow" and the networks' IDs. A break is red if a fix
+  names its blocking port for that network, and otherwise gray. With no needs, every break is red.
 - Inside a device, each network's ports are joined. A dot is a fork, and lines that meet with no dot
   only cross.
 - The legend gives each network's number of islands. It lists their devices if there's more than one

@@ -1,5 +1,6 @@
 // Draws the devices, the cables and their strands.
 import markup
+import ./emphasis { Emphasis }
 import ./geometry { Point }
 import ./harness { Harness }
 import ./interior { Interior }
@@ -15,9 +16,15 @@ const stub_length = 22
 const label_margin = 9
 const most_blocked_ids = 3
 
-type Scene { plan: Plan, harness: read Harness, layout: Layout, tag_width: Int }
+type Scene {
+  plan: Plan,
+  harness: read Harness,
+  emphasis: read Emphasis,
+  layout: Layout,
+  tag_width: Int,
+}
 
-pub fn draw(lab: Lab) -> Figure {
+pub fn draw(lab: Lab, emphasis: Emphasis) -> Figure {
   proved require lab.has_sound_cabling()
 
   places = placement.place(lab)
@@ -27,13 +34,13 @@ pub fn draw(lab: Lab) -> Figure {
     List.filled_by(lab.devices.size, device => Interior(lab, device_walls, harness, device))
 
   tag_width = style.tag_width_in(lab)
-  labels = List.filled_by(lab.ports.size, port => label_for(lab, harness, port))
+  labels = List.filled_by(lab.ports.size, port => label_for(lab, harness, emphasis, port))
   label_widths = labels.map(label => {
-    tag_width + Font.note.width_of(label.name + label.warning) + 2 * label_margin
+    tag_width + Font.note.width_of(label.name + label.warning + label.aside) + 2 * label_margin
   })
 
   plan = Plan { lab, placement: places, walls: device_walls, interiors, label_widths }
-  scene = Scene { plan, harness, layout: layout.lay_out(plan), tag_width }
+  scene = Scene { plan, harness, emphasis, layout: layout.lay_out(plan), tag_width }
   cables = lab.cables.map(cable => scene.cable(cable))
   devices = List.filled_by(lab.devices.size, device => scene.device(device))
   ports = List.filled_by(lab.ports.size, port => scene.port(port, labels[port]))
@@ -44,20 +51,38 @@ pub fn draw(lab: Lab) -> Figure {
   }
 }
 
-data Label { name: Text, warning: Text }
+// After the port's name comes a warning in red, and then an aside in gray.
+data Label { name: Text, warning: Text, aside: Text = "" }
 
-fn label_for(lab: Lab, harness: Harness, port: Int) -> Label {
+fn label_for(lab: Lab, harness: Harness, emphasis: Emphasis, port: Int) -> Label {
   blocked = harness.lanes(port).filter(network => not lab.allows(port, network))
-  ids = blocked.map(network => lab.networks[network].id).sorted().map(id => "{id}")
-  warning = if ids.is_empty() {
-    ""
-  } else if ids.size <= most_blocked_ids {
-    " blocks {ids.join(",")}"
-  } else {
-    " blocks {ids.size} networks"
-  }
+  red = blocked.filter(network => emphasis.is_red(port, network))
+  gray = blocked.filter(network => not emphasis.is_red(port, network))
+  to_allow = emphasis.networks_to_allow(port)
 
-  Label { name: lab.ports[port].name, warning }
+  var warnings = List<Text>()
+  if not red.is_empty() { warnings.push(describe_blocked(lab, red)) }
+  if not to_allow.is_empty() { warnings.push(" allow {list_ids(lab, to_allow)}") }
+
+  link = if warnings.is_empty() { "" } else { "; also" }
+  aside = if gray.is_empty() { "" } else { link + describe_blocked(lab, gray) }
+  Label { name: lab.ports[port].name, warning: warnings.join(";"), aside }
+}
+
+fn describe_blocked(lab: Lab, networks: [Int]) -> Text {
+  if networks.size <= most_blocked_ids {
+    " blocks {list_ids(lab, networks)}"
+  } else {
+    " blocks {networks.size} networks"
+  }
+}
+
+fn list_ids(lab: Lab, networks: [Int]) -> Text {
+  networks.map(network => lab.networks[network].id).sorted().map(id => "{id}").join(",")
+}
+
+fn span(class: Str, text: Str) -> Html {
+  if text.is_empty() { "" } else { "<tspan class=\"{class}\">{text}</tspan>" }
 }
 
 fn Scene.side(self, port: Int) -> Side { @plan.walls.sockets[port].side }
@@ -117,7 +142,8 @@ fn Scene.broken_strand(self, place: Break, network: Int) -> Html {
   to = @lane_point(place.blocked_at, network, @tag_width / 2 + 18)
   mark = @lane_point(place.blocked_at, network, @tag_width / 2 + 8)
   path = "M{from}{@layout.courses[place.allowed_at].line(from, to)}"
-  "{@strand("strand broken", network, path)}{style.break_mark(mark.x, mark.y)}\n"
+  cross = style.break_mark(mark.x, mark.y, @emphasis.is_red(place.blocked_at, network))
+  "{@strand("strand broken", network, path)}{cross}\n"
 }
 
 fn Scene.strand(self, class: Str, network: Int, path: Str) -> Html {
@@ -166,17 +192,13 @@ fn Scene.port(self, port: Int, label: Label) -> Html {
   top = @point(port, -2)
   text_at = @point(port, -6, label_margin)
   anchor = if socket.side is :left { "end" } else { "start" }
-  warning: Html = if label.warning.is_empty() {
-    ""
-  } else {
-    "<tspan class=\"alert\">{label.warning}</tspan>"
-  }
+  remarks: Html = "{span("alert", label.warning)}{span("aside", label.aside)}"
 
   """
     <g class="port"><title>{@plan.lab.port_name(port)}</title>
     {stubs}<rect class="socket" x="{top.x - @tag_width / 2 - 2}" y="{top.y}" width="{@tag_width + 4}" height="{socket.height + 4}" rx="4"/>
     {tags}
-    <text class="note" text-anchor="{anchor}" x="{text_at.x}" y="{text_at.y}">{label.name}{warning}</text></g>
+    <text class="note" text-anchor="{anchor}" x="{text_at.x}" y="{text_at.y}">{label.name}{remarks}</text></g>
 
     """
 }

@@ -1,8 +1,10 @@
+import ./lab { Need }
+import ./report { Report }
 import ./sample_labs { Parts, lab_of }
 
 // Returns the markup of each cable, in the lab's order.
 fn drawn_cables(lab: Lab) -> List<Text> {
-  svg = draw(lab).markup.into_text()
+  svg = draw(lab, Emphasis(lab, Report(lab))).markup.into_text()
   svg.split_text("<g class=\"cable\">").list()[1..].map(rest => "{rest.cut_text("</g>").0}")
 }
 
@@ -24,6 +26,11 @@ test "a cable shows a whole strand where both ends agree, and a break where they
   }
 }
 
+fn label_in(lab: Lab, port: Int) -> Label {
+  harness = Harness(lab, walls.arrange(lab, placement.place(lab)))
+  label_for(lab, harness, Emphasis(lab, Report(lab)), port)
+}
+
 test "a port's label says what it blocks, or how many if that's too long" {
   (bits, warning) = each(
     (0b1111, ""),
@@ -33,7 +40,22 @@ test "a port's label says what it blocks, or how many if that's too long" {
   )
 
   lab = lab_of([:cable(0, 0b1111, 1, bits)])
-  harness = Harness(lab, walls.arrange(lab, placement.place(lab)))
-  expect label_for(lab, harness, 0) == Label { name: "p0", warning: "" }
-  expect label_for(lab, harness, 1) == Label { name: "p1", warning }
+  expect label_in(lab, 0) == Label { name: "p0", warning: "" }
+  expect label_in(lab, 1) == Label { name: "p1", warning }
+}
+
+test "with needs, a label says in red what to allow, and in gray what else is blocked" {
+  (bits, needed, warning, aside) = each(
+    (0b0011, 0, "", " blocks 10,20"),
+    (0b0011, 1, " blocks 10; allow 10", "; also blocks 20"),
+    (0b0010, 1, " allow 10", "; also blocks 20"),
+    (0b0000, 2, " allow 10,20", ""),
+    (0b1111, 4, " blocks 4 networks; allow 10,20,30,40", ""),
+  )
+
+  // Network 40 has a need in every case, which another pair of devices meets.
+  var lab = lab_of([:cable(0, bits, 1, 0), :trunk(2, 3, 0b1000)])
+  lab.needs.push(Need { network: 3, from: 2, to: 3 })
+  for network in reverse 0..needed { lab.needs.push(Need { network, from: 0, to: 1 }) }
+  expect label_in(lab, 1) == Label { name: "p1", warning, aside }
 }

@@ -1,6 +1,7 @@
 // Draws the legend, which gives each network's number of islands and says where it breaks.
 import markup
 import unicode/wrapping
+import ./emphasis { Emphasis }
 import ./islands { islands }
 import ./lab { Break, Lab }
 import ./style { Figure, Font }
@@ -13,9 +14,9 @@ const column_gap = 24
 const sample_width = 32
 
 data Entry { island_count: Int, details: List<Detail> }
-data Detail { text: Text, is_break: Bool = false }
+data Detail { text: Text, is_break: Bool = false, is_red: Bool = false }
 
-fn entry_for(lab: Lab, network: Int) -> Entry {
+fn entry_for(lab: Lab, emphasis: Emphasis, network: Int) -> Entry {
   claim result.island_count == islands(lab, network).size
 
   // It has a line for each break, and marks no other line as one.
@@ -42,7 +43,8 @@ fn entry_for(lab: Lab, network: Int) -> Entry {
 
   if found.is_empty() { details.push(Detail { text: "no port allows it" }) }
   for place in lab.breaks(network) {
-    details.push(Detail { text: describe_break(lab, place), is_break: true })
+    is_red = emphasis.is_red(place.blocked_at, network)
+    details.push(Detail { text: describe_break(lab, place), is_break: true, is_red })
   }
 
   Entry { island_count: found.size, details }
@@ -56,8 +58,8 @@ fn Entry.count_text(self) -> Text {
   "{@island_count} island{if @island_count == 1 { "" } else { "s" }}"
 }
 
-pub fn draw(lab: Lab) -> Figure {
-  entries = List.filled_by(lab.networks.size, network => entry_for(lab, network))
+pub fn draw(lab: Lab, emphasis: Emphasis) -> Figure {
+  entries = List.filled_by(lab.networks.size, network => entry_for(lab, emphasis, network))
   tag_width = style.tag_width_in(lab)
   swatch_width = tag_width + 2 * swatch_overhang
   label_x = swatch_width + column_gap / 2
@@ -90,6 +92,8 @@ pub fn draw(lab: Lab) -> Figure {
 table Symbol | meaning: Str {
   whole      | "both ports allow it"
   broken     | "blocked at the cross"
+  to_fix     | "blocked at a port that a fix names"
+  unneeded   | "blocked, but in no fix"
   fork       | "joined in a device"
   stub       | "port with no cable"
 }
@@ -99,8 +103,8 @@ fn Symbol.sample(self, x: Int, y: Int) -> Html {
   line: Html = "<path class=\"strand\" stroke=\"{color}\" d=\"M{x} {y}h{sample_width}\"/>"
   match self {
     :whole => line
-    :broken => """
-      <path class="strand broken" stroke="{color}" d="M{x} {y}h{sample_width - 12}"/>{style.break_mark(x + sample_width - 4, y)}
+    :broken | :to_fix | :unneeded => """
+      <path class="strand broken" stroke="{color}" d="M{x} {y}h{sample_width - 12}"/>{style.break_mark(x + sample_width - 4, y, self is not :unneeded)}
       """
     :fork => """
       {line}<path class="strand" stroke="{color}" d="M{x + sample_width / 2} {y}v10"/>{style.fork(x + sample_width / 2, y, color)}
@@ -112,10 +116,16 @@ fn Symbol.sample(self, x: Int, y: Int) -> Html {
 }
 
 // Draws one row that says what each kind of line means.
-pub fn draw_key() -> Figure {
+pub fn draw_key(lab: Lab) -> Figure {
+  symbols: List<Symbol> = if lab.needs.is_empty() {
+    [:whole, :broken, :fork, :stub]
+  } else {
+    [:whole, :to_fix, :unneeded, :fork, :stub]
+  }
+
   var parts = List<Html>(), x = 0
   y = detail_height / 2
-  for symbol in Symbol.all {
+  for symbol in symbols {
     text_x = x + sample_width + 8
     parts.push(symbol.sample(x, y))
     parts.push("<text class=\"note\" x=\"{text_x}\" y=\"{y + 4}\">{symbol.meaning}</text>\n")
@@ -129,7 +139,7 @@ fn draw_details(details: [Detail], left: Int, first_y: Int) -> List<Html> {
   var parts = List<Html>()
   for index, detail in details {
     y = first_y + index * detail_height
-    if detail.is_break { parts.push(style.break_mark(left + 5, y)) }
+    if detail.is_break { parts.push(style.break_mark(left + 5, y, detail.is_red)) }
     x = if detail.is_break { left + 16 } else { left }
     parts.push("<text class=\"note\" x=\"{x}\" y=\"{y + 4}\">{detail.text}</text>\n")
   }

@@ -1,6 +1,7 @@
 // Puts the title and the figures together as one SVG file.
 import markup
 import ./diagram
+import ./emphasis { Emphasis }
 import ./lab { Lab }
 import ./legend
 import ./report { Report }
@@ -14,7 +15,12 @@ pub fn svg(lab: Lab, report: Report) -> Text {
   proved require lab.has_sound_cabling()
 
   title = if lab.title.is_empty() { "Virtual networks" } else { lab.title[..] }
-  var figures: List<Figure> = [diagram.draw(lab), legend.draw_key(), legend.draw(lab)]
+  emphasis = Emphasis(lab, report)
+  var figures: List<Figure> = [
+    diagram.draw(lab, emphasis),
+    legend.draw_key(lab),
+    legend.draw(lab, emphasis),
+  ]
   if not lab.needs.is_empty() { figures.insert(0, draw_report(lab, report)) }
 
   var parts = List<Html>(), y = margin + title_height, widest = Font.title.width_of(title)

@@ -98,9 +98,10 @@ pub fn tag(id: Int, color: Str, x: Int, y: Int, width: Int) -> Html {
     """
 }
 
-// Draws the red cross that marks a break, centered on (x, y).
-pub fn break_mark(x: Int, y: Int) -> Html {
-  "<path class=\"cross\" d=\"M{x - 4} {y - 4}l8 8m0 -8l-8 8\"/>"
+// Draws the cross that marks a break, centered on (x, y).
+pub fn break_mark(x: Int, y: Int, is_red: Bool) -> Html {
+  class = if is_red { "cross" } else { "cross gray" }
+  "<path class=\"{class}\" d=\"M{x - 4} {y - 4}l8 8m0 -8l-8 8\"/>"
 }
 
 // Draws the dot that shows where a strand forks, so that it isn't taken for a crossing.

@@ -26,10 +26,16 @@ def fix_for(lab, network, a, b):
 
 class Report:
     def __init__(self, lab):
-        self.lines = []
+        self.lines, self.has_needs = [], bool(lab.needs)
+        self.to_allow = {port: set() for port in lab.ports}
         for network, a, b in lab.needs:
             fix = fix_for(lab, network, a, b)
             if fix != []:
                 advice = f"allow at {', '.join(fix)}" if fix else "no cables join them"
                 self.lines.append(f"{network} {a} to {b}: {advice}")
+            for port in fix or []:
+                self.to_allow[port].add(network)
         self.count = f"needs met: {len(lab.needs) - len(self.lines)} of {len(lab.needs)}"
+
+    def is_red(self, blocking, network):
+        return not self.has_needs or network in self.to_allow[blocking]

@@ -8,6 +8,18 @@ def is_red(color):
     return red > 4 * max(green, blue)
 
 
+def is_gray(color):
+    red, green, blue = bytes.fromhex(color.removeprefix("#"))
+    return 64 < red == green == blue < 160
+
+
+def cross_colors(picture, group):
+    """Says for each of the group's crosses whether it's red. Any other has to be gray."""
+    colors = [style_of(picture, cross)["stroke"] for cross in picture.all(group, "cross")]
+    assert all(is_red(color) or is_gray(color) for color in colors)
+    return [is_red(color) for color in colors]
+
+
 def encloses(outline, point):
     x, y = point
     edges = [(a, b) for a, b in segments(outline) if (a[1] > y) != (b[1] > y)]
@@ -23,8 +35,10 @@ def check_paint(picture):
 
     for strand in picture.all(picture.root, "strand"):
         assert ("stroke-dasharray" in style_of(picture, strand)) == ("broken" in strand.get("class"))
-    for cross in picture.all(picture.root, "cross"):
-        assert is_red(style_of(picture, cross)["stroke"])
+    if not picture.all(picture.root, "report"):
+        assert all(cross_colors(picture, picture.root)), "a lab without needs keeps every break red"
+    assert all(is_red(style_of(picture, text)["fill"]) for text in picture.all(picture.root, "alert"))
+    assert all(is_gray(style_of(picture, text)["fill"]) for text in picture.all(picture.root, "aside"))
 
     for cable in picture.cables.values():
         [outline] = trace(picture.all(cable, "sheath")[0])

@@ -117,7 +117,7 @@ class Picture:
         return ["".join(text.itertext()) for text in self.all(group, name)]
 
     def crosses(self, group):
-        """Returns the center of each red cross."""
+        """Returns the center of each cross."""
         corners = [re.match(r"M(\d+) (\d+)", path.get("d")).groups() for path in self.all(group, "cross")]
         return [(int(x) + 4, int(y) + 4) for x, y in corners]
 

@@ -7,7 +7,7 @@ import subprocess
 
 from lettering import check_lettering, style_of
 from needs_model import Report, device_of
-from paint import check_paint, is_red
+from paint import check_paint, cross_colors, is_red
 from picture import Picture, bounds, bounds_of, distance, ever_cross, overlap, segments
 
 STRAND_WIDTH = 4
@@ -45,7 +45,7 @@ def groups_of(items, are_joined):
     return groups
 
 
-def check_cable(picture, ports, a, b):
+def check_cable(picture, report, ports, a, b):
     group = picture.cables[a, b]
     strands = picture.strands(group)
     assert sorted(network for network, _, _ in strands) == sorted(ports[a] | ports[b])
@@ -60,7 +60,12 @@ def check_cable(picture, ports, a, b):
             x, y = stroke[-1]
             assert stroke[0] == picture.tags[allowing][network]
             assert top < y < bottom and 10 <= max(left - x, x - right) <= 20, "it stops just short"
-            assert any(cy == y and (x < cx < left or right < cx < x) for cx, cy in crosses)
+            colors = [
+                color
+                for (cx, cy), color in zip(crosses, cross_colors(picture, group))
+                if cy == y and (x < cx < left or right < cx < x)
+            ]
+            assert colors == [report.is_red(blocking, network)]
         else:
             assert {stroke[0], stroke[-1]} == {picture.tags[a][network], picture.tags[b][network]}
         for segment in segments(stroke):
@@ -100,20 +105,29 @@ def check_device(picture, ports, device):
             assert owner == network or all(distance(dot, stroke) > STRAND_WIDTH for stroke in strokes)
 
 
-def check_port(picture, ports, port, peer):
+def blocks(networks):
+    return f"blocks {','.join(map(str, networks)) if len(networks) <= 3 else f'{len(networks)} networks'}"
+
+
+def check_port(picture, report, ports, port, peer):
     group = picture.ports[port]
     blocked = sorted(ports[peer] - ports[port]) if peer else []
-    what = ",".join(map(str, blocked)) if len(blocked) <= 3 else f"{len(blocked)} networks"
-    warnings = [f" blocks {what}"] if blocked else []
+    red = [network for network in blocked if report.is_red(port, network)]
+    gray = [network for network in blocked if network not in red]
+    to_allow = ",".join(map(str, sorted(report.to_allow[port])))
+    phrases = ([blocks(red)] if red else []) + ([f"allow {to_allow}"] if to_allow else [])
+    warnings = [" " + "; ".join(phrases)] if phrases else []
+    asides = [f"{'; also' if warnings else ''} {blocks(gray)}"] if gray else []
     assert picture.texts(group, "alert") == warnings
-    assert picture.texts(group, "note") == [port.split(":")[1] + "".join(warnings)]
+    assert picture.texts(group, "aside") == asides
+    assert picture.texts(group, "note") == [port.split(":")[1] + "".join(warnings + asides)]
 
     stubs = [(network, is_broken, stroke[0]) for network, is_broken, [stroke] in picture.strands(group)]
     assert stubs == ([] if peer else [(network, False, at) for network, at in picture.tags[port].items()])
     assert not picture.crosses(group)
 
 
-def check_entry(picture, ports, cables, network):
+def check_entry(picture, report, ports, cables, network):
     def are_joined(a, b):
         return device_of(a) == device_of(b) or (a, b) in cables or (b, a) in cables
 
@@ -134,8 +148,8 @@ def check_entry(picture, ports, cables, network):
     listing = " ".join(f"island {n}: {', '.join(island)}" for n, island in enumerate(islands, 1))
     assert " ".join(island_lines) == {0: "no port allows it", 1: ""}.get(len(islands), listing)
     assert len(break_lines) == len(picture.crosses(entry))
-    assert break_lines == [
-        f"blocked at {blocking}, but allowed at {allowing}"
+    assert list(zip(break_lines, cross_colors(picture, entry))) == [
+        (f"blocked at {blocking}, but allowed at {allowing}", report.is_red(blocking, network))
         for cable in cables
         for allowing, blocking in itertools.permutations(cable)
         if network in ports[allowing] - ports[blocking]
@@ -172,6 +186,16 @@ def check_report(picture, lab, report):
         assert is_red(style_of(picture, line).get("fill", "#000000")) == bool(report.lines)
 
 
+def check_key(picture, report):
+    key = picture.root.findall("{*}g")[-2]
+    meanings = [text for text in picture.texts(key, "note") if text.startswith("blocked")]
+    assert list(zip(meanings, cross_colors(picture, key))) == (
+        [("blocked at a port that a fix names", True), ("blocked, but in no fix", False)]
+        if report.has_needs
+        else [("blocked at the cross", True)]
+    )
+
+
 def run(description, *options):
     """Returns the exit code and the output."""
     done = subprocess.run([os.environ["PROGRAM"], *options], input=description.encode(), stdout=subprocess.PIPE)
@@ -199,19 +223,20 @@ def check_picture(picture, lab):
     ids, ports, cables = lab.ids, lab.ports, lab.cables
     report = Report(lab)
     check_report(picture, lab, report)
+    check_key(picture, report)
     assert list(picture.legend) == ids and len(picture.network_of) == len(ids)
     assert {port: set(tags) for port, tags in picture.tags.items()} == ports
     assert sorted(picture.cables) == sorted(cables)
     assert not any(overlap(a, b) for a, b in itertools.combinations(picture.boxes, 2))
     for a, b in cables:
-        check_cable(picture, ports, a, b)
+        check_cable(picture, report, ports, a, b)
     for device in picture.devices:
         check_device(picture, ports, device)
     peers = dict(cables) | {b: a for a, b in cables}
     for port in ports:
-        check_port(picture, ports, port, peers.get(port))
+        check_port(picture, report, ports, port, peers.get(port))
     for network in ids:
-        check_entry(picture, ports, cables, network)
+        check_entry(picture, report, ports, cables, network)
         assert picture.texts(picture.legend[network], "name")[0] == lab.labels.get(network, "")
     assert picture.texts(picture.root, "title") == [lab.title or "Virtual networks"]
     check_no_shared_lines(picture)

@@ -1,5 +1,6 @@
 #!/usr/bin/env python3
 """Checks a lab that has 173 breaks and one real fault: rack 2's uplinks leave out network 105."""
+from paint import cross_colors
 from picture_rules import Lab, check, run
 
 UNITS = range(1, 13)
@@ -31,4 +32,5 @@ lab.needs += [(side + n, "generator", f"dut{n}") for n in UNITS for side in (100
 
 assert run(lab.describe(), "--check") == (4, "105 generator to dut5: allow at tor2:up1\nneeds met: 47 of 48\n")
 picture = check(lab)
-assert sum(len(picture.crosses(cable)) for cable in picture.cables.values()) == 173
+colors = [color for cable in picture.cables.values() for color in cross_colors(picture, cable)]
+assert len(colors) == 173 and colors.count(True) == 1

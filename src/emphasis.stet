@@ -1,0 +1,23 @@
+// Decides what the picture shows in red, so that the diagram and the legend agree.
+import ./lab { Lab }
+import ./report { Report }
+
+// `to_allow` has, for each port, the networks whose fixes name it.
+pub type Emphasis { has_needs: Bool, to_allow: List<Set<Int>> }
+
+pub fn Emphasis.new(lab: Lab, report: Report) -> Emphasis {
+  var to_allow = List.filled(lab.ports.size, Set<Int>())
+  for unmet in report.unmet {
+    ports = unmet.fix else continue
+    for port in ports { to_allow[port].add(unmet.need.network) }
+  }
+
+  Emphasis { has_needs: not lab.needs.is_empty(), to_allow }
+}
+
+pub fn Emphasis.networks_to_allow(self, port: Int) -> List<Int> { @to_allow[port].keys() }
+
+// Whether a break is red, and not gray.
+pub fn Emphasis.is_red(self, blocked_at: Int, network: Int) -> Bool {
+  not @has_needs or @to_allow[blocked_at].has(network)
+}
