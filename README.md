@@ -7,6 +7,7 @@ the devices, orders the strands to limit crossings, and shows exactly where a ne
     out/strands examples/lab.txt -o lab.svg
     out/strands < examples/lab.txt > lab.svg
     out/strands --check examples/lab.txt
+    out/strands --only failing examples/lab.txt -o lab.svg
 
 It exits with 1 for a mistake in the lab's description, with 2 for a wrong option or a file that
 can't be read, and with 3 if the output can't be saved. A broken network isn't an error, and
@@ -51,6 +52,12 @@ out alone, on the lab as described, so making one may shorten another.
 
 **A fix may pass through any device, even a host,** since every device is taken to join its ports as a
 switch would. Before you make one, check that the devices on its way really do bridge.
+
+## Showing fewer networks
+`--only NETWORKS`, written as in a need, limits the strands, tags, warnings, legend entries and needs to
+those networks, in the picture and the report alike. `--only failing` chooses the networks that have a
+failing need, which may be none. Every device, port and cable is still drawn, networks keep their
+colors, and the picture says how many are hidden. The whole description is still checked for mistakes.
 
 ## Reading the picture
 - If the lab has needs, the report's lines are under the title, with the count first.

@@ -12,6 +12,7 @@ pub data Cable { from: Size, to: Size }
 // The network has to reach from one device to the other.
 pub data Need { network: Int, from: Size, to: Size }
 
+// `hidden` is empty for a lab as described. See `without`.
 pub data Lab {
   title: Text = "",
   networks: List<Network> = [],
@@ -19,6 +20,7 @@ pub data Lab {
   ports: List<Port> = [],
   cables: List<Cable> = [],
   needs: List<Need> = [],
+  hidden: Set<Int> = Set(),
 }
 
 pub spec fn Cable.joins(self, a: Int, b: Int) -> Bool {
@@ -97,6 +99,19 @@ pub fn Lab.breaks(self, network: Int) -> List<Break> {
   claim every at, place in result { @is_break_on(disagreeing[at], network, place) }
 
   @cables.filter_map(cable => if @passage(cable, network) is :broken(found) { found } else { none })
+}
+
+// Returns the lab with these networks taken off every port, so that they have no strands. They stay
+// in `networks`, so that the others keep their positions, and with those their colors.
+pub fn Lab.without(self, hidden: Set<Int>) -> Lab {
+  ports = @ports.map(port => Port { ..port, allowed: port.allowed.difference(hidden) })
+  Lab { ..self, ports, hidden }
+}
+
+pub fn Lab.shown_networks(self) -> List<Int> {
+  List
+    .filled_by(@networks.size, network => Int(network))
+    .filter(network => not @hidden.has(network))
 }
 
 // Returns a port's name as a cable line spells it, such as core:1.

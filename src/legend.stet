@@ -59,19 +59,21 @@ fn Entry.count_text(self) -> Text {
 }
 
 pub fn draw(lab: Lab, emphasis: Emphasis) -> Figure {
-  entries = List.filled_by(lab.networks.size, network => entry_for(lab, emphasis, network))
+  shown = lab.shown_networks()
+  entries = shown.map(network => entry_for(lab, emphasis, network))
   tag_width = style.tag_width_in(lab)
   swatch_width = tag_width + 2 * swatch_overhang
   label_x = swatch_width + column_gap / 2
-  count_x = label_x + Font.name.widest(lab.networks.map(network => network.label)) + column_gap
+  count_x =
+    label_x + Font.name.widest(shown.map(network => lab.networks[network].label)) + column_gap
   detail_x = count_x + Font.name.widest(entries.map(entry => entry.count_text())) + column_gap
   details = entries.flat_map(entry => entry.details.map(detail => detail.text))
   width = detail_x + column_gap + Font.note.widest(details)
 
   var parts = List<Html>(), top = 0
   for index, entry in entries {
-    network = lab.networks[index]
-    color = style.network_color(index)
+    network = lab.networks[shown[index]]
+    color = style.network_color(shown[index])
     y = top + entry_height / 2
     count_class = if entry.island_count > 1 { "name alert" } else { "name" }
     parts.push("""

@@ -1,19 +1,23 @@
-// strands [FILE] [-o OUT] [--check]
+// strands [FILE] [-o OUT] [--check] [--only NETWORKS]
 import cli
 import io
 import system
+import ./lab { Lab }
 import ./page
-import ./parse { parse }
-import ./report { Report }
+import ./parse { parse, parse_networks }
+import ./report { Report, failing_networks }
 
 // Draws each virtual network in a lab as a colored strand along the cables, as SVG.
 data Options {
   file: cli.FileOrDash?,  // the lab's description (default: standard input)
   out: cli.FileOrDash?,  // where to save the SVG or the report (default: standard output)
   check: Bool,  // report the needs that fail in place of drawing, and exit with 4 if any do
+  only: Text?,  // show just these: all, failing, or IDs and ranges such as 10,20-29
 }
 
-Options is cli.Cli { file as "FILE", out as "-o --out OUT" }
+Options is cli.Cli {
+  file as "FILE", out as "-o --out OUT", only as "--only NETWORKS"
+}
 
 // Each case holds the message for the user.
 type Failure = bad_lab(Text) | bad_input(Text) | write_failed(Text)
@@ -32,6 +36,16 @@ fn read_input(file: Path?, out: Path?) -> List<u8> {
   io.reader_or_stdin(file).read_all()
 }
 
+fn hidden_networks(lab: Lab, only: Str) -> Set<Int> {
+  shown = if only == "failing" {
+    failing_networks(lab)
+  } else {
+    parse_networks(lab, only) catch mistake { fail Failure.bad_input("--only: {mistake.message}") }
+  }
+
+  Set.of(lab.shown_networks()).difference(Set.of(shown))
+}
+
 // Returns the exit code.
 fn run(options: Options) -> u8 {
   out = options.out?.path()
@@ -40,8 +54,9 @@ fn run(options: Options) -> u8 {
     fail Failure.bad_lab("line {mistake.line_number}: {mistake.message}")
   }
 
-  report = Report(lab)
-  output = if options.check { report.text(lab) } else { page.svg(lab, report) }
+  hidden = hidden_networks(lab, options.only else "all")
+  report = Report(lab, hidden)
+  output = if options.check { report.text(lab) } else { page.svg(lab.without(hidden), report) }
   io.save_or_print(out, add => add(output)) catch e { fail Failure.write_failed("{e}") }
 
   if options.check and not report.is_all_met() { 4 } else { 0 }

@@ -21,6 +21,7 @@ pub fn svg(lab: Lab, report: Report) -> Text {
     legend.draw_key(lab),
     legend.draw(lab, emphasis),
   ]
+  if not lab.hidden.is_empty() { figures.insert(0, draw_hidden_count(lab.hidden.size)) }
   if not lab.needs.is_empty() { figures.insert(0, draw_report(lab, report)) }
 
   var parts = List<Html>(), y = margin + title_height, widest = Font.title.width_of(title)
@@ -46,6 +47,10 @@ pub fn svg(lab: Lab, report: Report) -> Text {
 fn draw_report(lab: Lab, report: Report) -> Figure {
   lines = [report.count_line()] + report.unmet.map(unmet => unmet.line(lab))
   draw_lines(lines, if report.is_all_met() { "name report" } else { "name report alert" })
+}
+
+fn draw_hidden_count(count: Int) -> Figure {
+  draw_lines(["{count} network{if count == 1 { "" } else { "s" }} hidden"], "name hidden-count")
 }
 
 fn draw_lines(lines: [Text], class: Str) -> Figure {

@@ -218,3 +218,11 @@ fn Reader.add_needs(edit self, line: Line) {
     }
   }
 }
+
+// Reads a list of the lab's networks that's written as in a need, but comes from the command line.
+// So a mistake's line number means nothing.
+pub fn parse_networks(lab: Lab, word: Str) -> List<Int> {
+  var reader = Reader {}
+  for index, network in lab.networks { reader.networks[network.id] = index }
+  reader.listed_networks(Line { number: 0, keyword: :need, words: [] }, word)
+}

@@ -9,15 +9,21 @@ pub data Unmet { need: Need, fix: Fix? }
 
 pub data Report { need_count: Size, unmet: List<Unmet> }
 
-pub fn Report.new(lab: Lab) -> Report {
-  failing = failing_needs(lab, lab.needs)
+// Leaves out the needs of the hidden networks.
+pub fn Report.new(lab: Lab, hidden: Set<Int> = Set()) -> Report {
+  needs = lab.needs.filter(need => not hidden.has(need.network))
+  failing = failing_needs(lab, needs)
   fixes = fixes_for(lab, failing)
   Report {
-    need_count: lab.needs.size,
+    need_count: needs.size,
     unmet: failing.map(need => {
       Unmet { need, fix: fixes.get(need) else panic("every failing need was searched") }
     }),
   }
+}
+
+pub fn failing_networks(lab: Lab) -> List<Int> {
+  Set.of(failing_needs(lab, lab.needs).map(need => need.network)).keys()
 }
 
 fn failing_needs(lab: Lab, needs: [Need]) -> List<Need> {

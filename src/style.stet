@@ -84,10 +84,10 @@ fn fill_palette() -> List<Text> {
   chosen
 }
 
-// All of a lab's tags are as wide as its longest ID needs. The width is even, so that a tag can be
-// centered on a wall.
+// All of a lab's tags are as wide as the longest ID that's shown needs. The width is even, so that
+// a tag can be centered on a wall.
 pub fn tag_width_in(lab: Lab) -> Int {
-  largest_id = lab.networks.map(network => network.id).max() else 0
+  largest_id = lab.shown_networks().map(network => lab.networks[network].id).max() else 0
   Font.tag.width_of("{largest_id}").round_up(2) + 8
 }
 

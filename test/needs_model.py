@@ -24,18 +24,26 @@ def fix_for(lab, network, a, b):
     return min(fixes, key=lambda fix: (len(fix), [declared.index(port) for port in fix]), default=None)
 
 
+def shown_networks(lab, only):
+    """`only` is None, "failing" or a list of IDs."""
+    if only == "failing":
+        only = [need[0] for need in lab.needs if fix_for(lab, *need) != []]
+    return [network for network in lab.ids if only is None or network in only]
+
+
 class Report:
-    def __init__(self, lab):
+    def __init__(self, lab, shown):
+        needs = [need for need in lab.needs if need[0] in shown]
         self.lines, self.has_needs = [], bool(lab.needs)
         self.to_allow = {port: set() for port in lab.ports}
-        for network, a, b in lab.needs:
+        for network, a, b in needs:
             fix = fix_for(lab, network, a, b)
             if fix != []:
                 advice = f"allow at {', '.join(fix)}" if fix else "no cables join them"
                 self.lines.append(f"{network} {a} to {b}: {advice}")
             for port in fix or []:
                 self.to_allow[port].add(network)
-        self.count = f"needs met: {len(lab.needs) - len(self.lines)} of {len(lab.needs)}"
+        self.count = f"needs met: {len(needs) - len(self.lines)} of {len(needs)}"
 
     def is_red(self, blocking, network):
         return not self.has_needs or network in self.to_allow[blocking]

@@ -6,7 +6,7 @@ import os
 import subprocess
 
 from lettering import check_lettering, style_of
-from needs_model import Report, device_of
+from needs_model import Report, device_of, shown_networks
 from paint import check_paint, cross_colors, is_red
 from picture import Picture, bounds, bounds_of, distance, ever_cross, overlap, segments
 
@@ -173,9 +173,9 @@ def check_no_shared_lines(picture):
                 assert owner == other or not overlap(area, other_area)
 
 
-def check_report(picture, lab, report):
+def check_report(picture, lab, report, options):
     text = "".join(f"{line}\n" for line in report.lines + [report.count])
-    assert run(lab.describe(), "--check") == (4 if report.lines else 0, text)
+    assert run(lab.describe(), "--check", *options) == (4 if report.lines else 0, text)
 
     top_figure = picture.root.find("{*}g")
     drawn = [report.count] + report.lines if lab.needs else []
@@ -202,27 +202,32 @@ def run(description, *options):
     return done.returncode, done.stdout.decode()
 
 
-def draw(description):
-    exit_code, svg = run(description)
+def draw(description, *options):
+    exit_code, svg = run(description, *options)
     assert exit_code == 0
     return Picture(svg)
 
 
-def check(lab):
-    """Returns the lab's picture, if it keeps every rule."""
+def check(lab, only=None):
+    """Returns the lab's picture, if it keeps every rule. `only` is "failing" or a list of IDs."""
+    options = ["--only", only if only == "failing" else ",".join(map(str, only))] if only else []
     try:
-        picture = draw(lab.describe())
-        check_picture(picture, lab)
+        picture = draw(lab.describe(), *options)
+        check_picture(picture, lab, shown_networks(lab, only), options)
     except Exception:
-        print(f"The picture of this lab is wrong:\n{lab.describe()}")
+        print(f"The picture of this lab is wrong, with the options {options}:\n{lab.describe()}")
         raise
     return picture
 
 
-def check_picture(picture, lab):
-    ids, ports, cables = lab.ids, lab.ports, lab.cables
-    report = Report(lab)
-    check_report(picture, lab, report)
+def check_picture(picture, lab, ids, options):
+    ports, cables = {port: allowed & set(ids) for port, allowed in lab.ports.items()}, lab.cables
+    hidden = len(lab.ids) - len(ids)
+    notes = {0: [], 1: ["1 network hidden"]}.get(hidden, [f"{hidden} networks hidden"])
+    assert picture.texts(picture.root, "hidden-count") == notes
+    assert set(picture.devices) == set(map(device_of, ports))
+    report = Report(lab, ids)
+    check_report(picture, lab, report, options)
     check_key(picture, report)
     assert list(picture.legend) == ids and len(picture.network_of) == len(ids)
     assert {port: set(tags) for port, tags in picture.tags.items()} == ports

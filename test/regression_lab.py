@@ -34,3 +34,4 @@ assert run(lab.describe(), "--check") == (4, "105 generator to dut5: allow at to
 picture = check(lab)
 colors = [color for cable in picture.cables.values() for color in cross_colors(picture, cable)]
 assert len(colors) == 173 and colors.count(True) == 1
+assert list(check(lab, "failing").legend) == [105]

@@ -1,0 +1,26 @@
+#!/usr/bin/env python3
+"""Checks the pictures and reports of random labs with some of their networks hidden."""
+import dataclasses
+import os
+import random
+
+from picture_rules import check, draw, run
+from random_labs import random_lab, with_needs
+
+for seed in range(int(os.environ.get("LAB_COUNT", 90))):
+    rng = random.Random(seed)
+    lab = with_needs(rng, random_lab(rng)) if seed % 5 else random_lab(rng)
+    picture = check(lab, "failing" if seed % 3 == 0 else rng.sample(lab.ids, rng.randint(1, len(lab.ids))))
+
+    whole = draw(lab.describe())
+    assert picture.network_of.items() <= whole.network_of.items(), "networks keep their colors"
+    assert run(lab.describe(), "--only", "all") == run(lab.describe())
+
+    # Hidden networks take no more room than if they had never been declared. Warnings take room too,
+    # and a lab that loses all its needs would have other warnings, so this leaves the needs out.
+    if shown := list(picture.legend):
+        lab.needs = []
+        ports = {port: allowed & set(shown) for port, allowed in lab.ports.items()}
+        limited = draw(lab.describe(), "--only", ",".join(map(str, shown)))
+        smaller = draw(dataclasses.replace(lab, ids=shown, ports=ports, spellings={}).describe())
+        assert (limited.boxes, limited.sockets, limited.tags) == (smaller.boxes, smaller.sockets, smaller.tags)
