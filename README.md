@@ -69,7 +69,7 @@ colors, and the picture says how many are hidden. The whole description is still
 - Inside a device, each network's ports are joined. A dot is a fork, and lines that meet with no dot
   only cross.
 - The legend gives each network's number of islands. It lists their devices if there's more than one
-  island, and names both ports of every break.
+  island, and names both ports of every break. Its entries are in columns if the drawing is wide enough.
 
 ## What's proved, and what's tested
 Proved, for every lab that gets drawn:

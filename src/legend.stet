@@ -1,6 +1,7 @@
 // Draws the legend, which gives each network's number of islands and says where it breaks.
 import markup
 import unicode/wrapping
+import ./columns
 import ./emphasis { Emphasis }
 import ./islands { islands }
 import ./lab { Break, Lab }
@@ -58,7 +59,10 @@ fn Entry.count_text(self) -> Text {
   "{@island_count} island{if @island_count == 1 { "" } else { "s" }}"
 }
 
-pub fn draw(lab: Lab, emphasis: Emphasis) -> Figure {
+fn Entry.height(self) -> Int { entry_height + detail_height * max(@details.size - 1, 0) }
+
+// Sets the entries in as many columns as fit in the width `room`, or in one if that's too narrow.
+pub fn draw(lab: Lab, emphasis: Emphasis, room: Int) -> Figure {
   shown = lab.shown_networks()
   entries = shown.map(network => entry_for(lab, emphasis, network))
   tag_width = style.tag_width_in(lab)
@@ -70,25 +74,30 @@ pub fn draw(lab: Lab, emphasis: Emphasis) -> Figure {
   details = entries.flat_map(entry => entry.details.map(detail => detail.text))
   width = detail_x + column_gap + Font.note.widest(details)
 
-  var parts = List<Html>(), top = 0
+  pitch = width + column_gap
+  slots = columns.balance(entries.map(entry => entry.height()), max((room + column_gap) / pitch, 1))
+
+  var parts = List<Html>(), right = width, bottom = 0
   for index, entry in entries {
     network = lab.networks[shown[index]]
     color = style.network_color(shown[index])
+    (left, top) = (slots[index].column * pitch, slots[index].top)
     y = top + entry_height / 2
     count_class = if entry.island_count > 1 { "name alert" } else { "name" }
     parts.push("""
-      <g class="entry"><path class="rule" d="M0 {top}H{width}"/>
-      <path class="strand" stroke="{color}" d="M0 {y}H{swatch_width}"/>
-      {style.tag(network.id, color, swatch_width / 2, y, tag_width)}
-      <text class="name" x="{label_x}" y="{y + 5}">{network.label}</text>
-      <text class="{count_class}" x="{count_x}" y="{y + 5}">{entry.count_text()}</text>
-      {draw_details(entry.details, detail_x, y)}</g>
+      <g class="entry"><path class="rule" d="M{left} {top}H{left + width}"/>
+      <path class="strand" stroke="{color}" d="M{left} {y}H{left + swatch_width}"/>
+      {style.tag(network.id, color, left + swatch_width / 2, y, tag_width)}
+      <text class="name" x="{left + label_x}" y="{y + 5}">{network.label}</text>
+      <text class="{count_class}" x="{left + count_x}" y="{y + 5}">{entry.count_text()}</text>
+      {draw_details(entry.details, left + detail_x, y)}</g>
 
       """)
-    top += entry_height + detail_height * max(entry.details.size - 1, 0)
+    right = left + width
+    bottom = max(bottom, top + entry.height())
   }
 
-  Figure { markup: "{parts}", width, height: top }
+  Figure { markup: "{parts}", width: right, height: bottom }
 }
 
 table Symbol | meaning: Str {

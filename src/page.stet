@@ -16,11 +16,9 @@ pub fn svg(lab: Lab, report: Report) -> Text {
 
   title = if lab.title.is_empty() { "Virtual networks" } else { lab.title[..] }
   emphasis = Emphasis(lab, report)
-  var figures: List<Figure> = [
-    diagram.draw(lab, emphasis),
-    legend.draw_key(lab),
-    legend.draw(lab, emphasis),
-  ]
+  drawing = diagram.draw(lab, emphasis)
+  entries = legend.draw(lab, emphasis, drawing.width)
+  var figures: List<Figure> = [drawing, legend.draw_key(lab), entries]
   if not lab.hidden.is_empty() { figures.insert(0, draw_hidden_count(lab.hidden.size)) }
   if not lab.needs.is_empty() { figures.insert(0, draw_report(lab, report)) }
 

@@ -5,10 +5,10 @@ import itertools
 import os
 import subprocess
 
-from lettering import check_lettering, style_of
+from lettering import check_figure, check_lettering, style_of
 from needs_model import Report, device_of, shown_networks
 from paint import check_paint, cross_colors, is_red
-from picture import Picture, bounds, bounds_of, distance, ever_cross, overlap, segments
+from picture import Picture, bounds, bounds_of, distance, ever_cross, overlap, segments, trace
 
 STRAND_WIDTH = 4
 
@@ -156,6 +156,15 @@ def check_entry(picture, report, ports, cables, network):
     ]
 
 
+def check_columns(picture):
+    """Returns the area of each legend entry, if they run down and then across, and none overlap."""
+    areas = [check_figure(picture, entry) for entry in picture.legend.values()]
+    corners = [trace(picture.all(entry, "rule")[0])[0][0] for entry in picture.legend.values()]
+    assert corners == sorted(corners)
+    assert not any(overlap(a, b) for a, b in itertools.combinations(areas, 2))
+    return areas
+
+
 def check_no_shared_lines(picture):
     straight = []
     for name in ("cable", "device", "port"):
@@ -244,6 +253,7 @@ def check_picture(picture, lab, ids, options):
         check_entry(picture, report, ports, cables, network)
         assert picture.texts(picture.legend[network], "name")[0] == lab.labels.get(network, "")
     assert picture.texts(picture.root, "title") == [lab.title or "Virtual networks"]
+    check_columns(picture)
     check_no_shared_lines(picture)
     check_lettering(picture)
     check_paint(picture)

@@ -1,7 +1,7 @@
 #!/usr/bin/env python3
 """Checks a lab that has 173 breaks and one real fault: rack 2's uplinks leave out network 105."""
 from paint import cross_colors
-from picture_rules import Lab, check, run
+from picture_rules import Lab, check, check_columns, run
 
 UNITS = range(1, 13)
 IDS = [10, 20] + [side + n for n in UNITS for side in (100, 200)]
@@ -34,4 +34,11 @@ assert run(lab.describe(), "--check") == (4, "105 generator to dut5: allow at to
 picture = check(lab)
 colors = [color for cable in picture.cables.values() for color in cross_colors(picture, cable)]
 assert len(colors) == 173 and colors.count(True) == 1
+
+# The legend fills most of the drawing's width without passing it, and so takes little of the height.
+entries = check_columns(picture)
+drawing_width = max(right for _, _, right, _ in picture.boxes)
+assert 0.8 * drawing_width < max(right for _, _, right, _ in entries) < drawing_width + 100
+assert max(bottom for _, _, _, bottom in entries) < int(picture.root.get("height")) / 8
+
 assert list(check(lab, "failing").legend) == [105]
