@@ -103,7 +103,7 @@ pub fn draw(lab: Lab, emphasis: Emphasis, room: Int) -> Figure {
 table Symbol | meaning: Str {
   whole      | "both ports allow it"
   broken     | "blocked at the cross"
-  to_fix     | "blocked at a port that a fix names"
+  to_fix     | "blocked, and in a fix"
   unneeded   | "blocked, but in no fix"
   fork       | "joined in a device"
   stub       | "port with no cable"

@@ -199,7 +199,7 @@ def check_key(picture, report):
     key = picture.root.findall("{*}g")[-2]
     meanings = [text for text in picture.texts(key, "note") if text.startswith("blocked")]
     assert list(zip(meanings, cross_colors(picture, key))) == (
-        [("blocked at a port that a fix names", True), ("blocked, but in no fix", False)]
+        [("blocked, and in a fix", True), ("blocked, but in no fix", False)]
         if report.has_needs
         else [("blocked at the cross", True)]
     )
