@@ -41,3 +41,25 @@ timeout 60 "$PROGRAM" fabric.txt -o fabric.svg
 expect_count fabric.svg 'class="device"' 2116
 expect_count fabric.svg '>1 island<' 83
 "$PROGRAM" fabric.txt | cmp - fabric.svg
+
+# Checks a lab with a failing need, and leaves the report in report.txt.
+check() {
+  code=0
+  timeout 60 "$PROGRAM" --check -o report.txt "$@" || code=$?
+  [ "$code" = 4 ] || { echo "expected exit code 4 for $*, but got $code"; exit 1; }
+}
+
+echo "need all d20 $(seq -s ' ' -f 'd%g' 19)" >> vlans.txt
+check vlans.txt
+expect_count report.txt ': allow at d20:in$' 1786
+expect_count report.txt '^needs met: 76000 of 77786$' 1
+timeout 60 "$PROGRAM" vlans.txt --only failing -o vlans.svg
+expect_count vlans.svg '>4000 networks hidden<' 1
+expect_count vlans.svg "allow $(seq -s , 4001 4094)<" 1
+
+# A spine needs every host on every network. Each host has one or two of them.
+awk '/^device host/ { print "need all spine1 " $2 }' fabric.txt > needs.txt
+met=$(awk '/^port eth0/ { count += $3 == $4 ? 1 : 2 } END { print count }' fabric.txt)
+cat needs.txt >> fabric.txt
+check fabric.txt
+expect_count report.txt "^needs met: $met of 169984$" 1
