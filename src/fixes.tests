@@ -5,7 +5,7 @@ import ./sample_labs { DeviceNumber, Parts, lab_of, network_count }
 // Names the ports of the fix from the first device to the last.
 fn fix_across(source: Str) -> Text? {
   lab = parse("network 1\n{source}")
-  fix = try fixes_from(lab, 0, 0)[lab.devices.size - 1]
+  fix = try find_fixes(lab, 0, 0, :from_hub)[lab.devices.size - 1]
   fix.map(port => lab.port_name(port)).join(" ")
 }
 
@@ -65,13 +65,17 @@ fn ports_on_every_path(lab: Lab, network: Int, path: [Int], goal: Int) -> List<L
   found
 }
 
-test "a fix is the best that any path has" (parts: Parts, start: DeviceNumber) {
+test "a fix is the best that any path has, from whichever end it's searched" (
+  parts: Parts,
+  start: DeviceNumber,
+) {
   lab = lab_of(parts)
   for network in 0..network_count {
-    for goal, fix in fixes_from(lab, network, start) {
+    for goal, fix in find_fixes(lab, network, start, :from_hub) {
       candidates = ports_on_every_path(lab, network, [start], goal)
       fewest = candidates.map(ports => ports.size).min()
       expect fix == candidates.filter(ports => ports.size == fewest).min()
+      expect fix == find_fixes(lab, network, goal, :to_hub)[start]
     }
   }
 }
@@ -81,7 +85,7 @@ test "allowing the network at a fix's ports puts both devices in one island" (
   start: DeviceNumber,
 ) {
   lab = lab_of(parts)
-  for goal, fix in fixes_from(lab, 0, start) {
+  for goal, fix in find_fixes(lab, 0, start, :from_hub) {
     if goal == start { continue }
     var mended = copy lab
     for port in fix else List.filled_by(lab.ports.size, port => Int(port)) {

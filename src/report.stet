@@ -1,6 +1,6 @@
 // Checks a lab's needs, and words what it finds.
 import printf
-import ./fixes { Fix, fixes_from }
+import ./fixes { Direction, Fix, find_fixes }
 import ./islands { first_reachable }
 import ./lab { Lab, Need }
 
@@ -37,12 +37,27 @@ fn failing_needs(lab: Lab, needs: [Need]) -> List<Need> {
   failing
 }
 
-// One search serves all the needs that have the same network and first device.
+// One search serves all of a network's needs that share a device, so each need is searched from
+// whichever of its devices has more needs.
 fn fixes_for(lab: Lab, needs: [Need]) -> Map<Need, Fix?> {
+  var counts = List.filled(lab.devices.size, 0)
+  for need in needs {
+    counts[need.from] += 1
+    counts[need.to] += 1
+  }
+
+  groups = needs.group_by(need => if counts[need.from] >= counts[need.to] {
+    (need.network, need.from, Direction.from_hub)
+  } else {
+    (need.network, need.to, Direction.to_hub)
+  })
+
   var fixes = Map<Need, Fix?>()
-  for (network, from), group in needs.group_by(need => (need.network, need.from)) {
-    found = fixes_from(lab, network, from)
-    for need in group { fixes[need] = found[need.to] }
+  for (network, hub, direction), group in groups {
+    found = find_fixes(lab, network, hub, direction)
+    for need in group {
+      fixes[need] = found[if need.from == hub { need.to } else { need.from }]
+    }
   }
 
   fixes

@@ -72,7 +72,7 @@ test "a need fails exactly when no island has both devices, and gets its own fix
         need = Need { network, from, to }
         lab.needs.push(need)
         if not islands(lab, network).any(island => island.has(from) and island.has(to)) {
-          expected.push(Unmet { need, fix: fixes_from(lab, network, from)[to] })
+          expected.push(Unmet { need, fix: find_fixes(lab, network, from, :from_hub)[to] })
         }
       }
     }

@@ -57,9 +57,10 @@ timeout 60 "$PROGRAM" vlans.txt --only failing -o vlans.svg
 expect_count vlans.svg '>4000 networks hidden<' 1
 expect_count vlans.svg "allow $(seq -s , 4001 4094)<" 1
 
-# A spine needs every host on every network. Each host has one or two of them.
-awk '/^device host/ { print "need all spine1 " $2 }' fabric.txt > needs.txt
+# A spine needs every host on every network, and then every host needs it. A host has one or two.
 met=$(awk '/^port eth0/ { count += $3 == $4 ? 1 : 2 } END { print count }' fabric.txt)
-cat needs.txt >> fabric.txt
-check fabric.txt
-expect_count report.txt "^needs met: $met of 169984$" 1
+for pair in 'spine1 &' '& spine1'; do
+  sed -n 's/^device host/host/p' fabric.txt | sed "s/.*/need all $pair/" | cat fabric.txt - > needs.txt
+  check needs.txt
+  expect_count report.txt "^needs met: $met of 169984$" 1
+done
