@@ -1,23 +1,36 @@
 // Works out where a network can travel, and so which islands it forms.
 import ./lab { Lab }
 
-// The device that has this port, provided that the port allows the network.
-spec fn open_end(lab: Lab, port: Size, network: Int) -> Size? {
+// The device that has this port, provided that the port allows the network or is listed in `also`.
+pub spec fn open_end(lab: Lab, port: Size, network: Int, also: [Int]) -> Size? {
   found = try lab.ports.get(port)
-  if found.allowed.has(network) { found.device } else { none }
+  if found.allowed.has(network) or also.has(port) { found.device } else { none }
 }
 
 // Whether the network can get from device a to device b over the lab's first `count` cables. It
 // either does without the last of those, or crosses it once, in one direction or the other.
-spec fn can_travel(lab: Lab, network: Int, count: Int, a: Int, b: Int) -> Bool {
+// The ports in `also` are taken to allow the network too.
+pub spec fn can_travel_with(
+  lab: Lab,
+  network: Int,
+  count: Int,
+  a: Int,
+  b: Int,
+  also: [Int],
+) -> Bool {
   cable = lab.cables.get(count - 1) else return a == b
-  can_travel(lab, network, count - 1, a, b)
-    or (open_end(lab, cable.from, network) is some(near)
-      and open_end(lab, cable.to, network) is some(far)
-      and ((can_travel(lab, network, count - 1, a, near)
-          and can_travel(lab, network, count - 1, far, b))
-        or (can_travel(lab, network, count - 1, a, far)
-          and can_travel(lab, network, count - 1, near, b))))
+  can_travel_with(lab, network, count - 1, a, b, also)
+    or (open_end(lab, cable.from, network, also) is some(near)
+      and open_end(lab, cable.to, network, also) is some(far)
+      and ((can_travel_with(lab, network, count - 1, a, near, also)
+          and can_travel_with(lab, network, count - 1, far, b, also))
+        or (can_travel_with(lab, network, count - 1, a, far, also)
+          and can_travel_with(lab, network, count - 1, near, b, also))))
+}
+
+// The same, in the lab as it is.
+pub spec fn can_travel(lab: Lab, network: Int, count: Int, a: Int, b: Int) -> Bool {
+  can_travel_with(lab, network, count, a, b, [])
 }
 
 spec fn has_network(lab: Lab, network: Int, device: Int) -> Bool {
@@ -32,7 +45,7 @@ spec fn is_first_of_island(lab: Lab, network: Int, device: Int) -> Bool {
 }
 
 proof fn travel_needs_the_network(lab: Lab, network: Int, count: Int, a: Int, b: Int) {
-  claim if a != b and can_travel(lab, network, count, a, b) {
+  claim if a != b and can_travel_with(lab, network, count, a, b, []) {
     has_network(lab, network, a) and has_network(lab, network, b)
   }
 }

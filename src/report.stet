@@ -11,6 +11,8 @@ pub data Report { need_count: Size, unmet: List<Unmet> }
 
 // Leaves out the needs of the hidden networks.
 pub fn Report.new(lab: Lab, hidden: Set<Int> = Set()) -> Report {
+  proved require lab.has_sound_cabling()
+
   needs = lab.needs.filter(need => not hidden.has(need.network))
   failing = failing_needs(lab, needs)
   fixes = fixes_for(lab, failing)
@@ -40,6 +42,8 @@ fn failing_needs(lab: Lab, needs: [Need]) -> List<Need> {
 // One search serves all of a network's needs that share a device, so each need is searched from
 // whichever of its devices has more needs.
 fn fixes_for(lab: Lab, needs: [Need]) -> Map<Need, Fix?> {
+  proved require lab.has_sound_cabling()
+
   var counts = List.filled(lab.devices.size, 0)
   for need in needs {
     counts[need.from] += 1
