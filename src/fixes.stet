@@ -99,6 +99,7 @@ pub fn find_fixes(lab: Lab, network: Int, hub: Size, direction: Direction) -> Li
   proved require lab.has_sound_cabling()
   claim result.size == lab.devices.size
   claim every device, fix in result { is_least_fix(lab, network, hub, device, fix) }
+  claim every device, fix in result { is_least_fix(lab, network, device, hub, fix) }
 
   exits = exits_by_device(lab)
   var search = Search { best: List<Fix?>.filled(lab.devices.size, none), queue: Heap() }
@@ -133,6 +134,10 @@ pub fn find_fixes(lab: Lab, network: Int, hub: Size, direction: Direction) -> Li
   prove every cable in lab.cables { is_settled(lab, network, search.best, cable) }
   prove every device, fix in search.best { is_least_fix(lab, network, hub, device, fix) } by {
     settled_fixes_are_least(lab, network, hub, search.best, device)
+  }
+
+  prove every device, fix in search.best { is_least_fix(lab, network, device, hub, fix) } by {
+    fixes_work_both_ways(lab, network, hub, device, fix)
   }
 
   search.best

@@ -119,6 +119,15 @@ pub fn islands(lab: Lab, network: Int) -> List<List<Int>> {
     }
   }
 
+  // Two devices share an island exactly when the report would call a need between them met.
+  claim every a in 0..lab.devices.size {
+    every b in 0..lab.devices.size {
+      a == b
+        or result.any(island => island.has(a) and island.has(b))
+          == can_travel(lab, network, lab.cables.size, a, b)
+    }
+  }
+
   // No island is empty, or lists a device twice.
   claim every island in result {
     not island.is_empty()
@@ -137,6 +146,11 @@ pub fn islands(lab: Lab, network: Int) -> List<List<Int>> {
   found = starts.map(first => devices.filter(device => firsts[device] == first))
   prove devices.all_distinct(device => device)
   prove every device in 0..lab.devices.size { is_member[device] == starts.has(firsts[device]) }
+  prove every a in 0..lab.devices.size {
+    every b in 0..lab.devices.size {
+      if a != b and firsts[a] == firsts[b] { is_member[a] }
+    }
+  }
 
   found
 }

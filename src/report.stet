@@ -1,7 +1,7 @@
 // Checks a lab's needs, and words what it finds.
 import printf
-import ./fixes { Direction, Fix, find_fixes }
-import ./islands { first_reachable }
+import ./fixes { Direction, Fix, find_fixes, is_least_fix }
+import ./islands { can_travel, first_reachable }
 import ./lab { Lab, Need }
 
 // A need that fails. It has no fix if no cables join its devices.
@@ -9,9 +9,19 @@ pub data Unmet { need: Need, fix: Fix? }
 
 pub data Report { need_count: Size, unmet: List<Unmet> }
 
+spec fn is_met(lab: Lab, need: Need) -> Bool {
+  can_travel(lab, need.network, lab.cables.size, need.from, need.to)
+}
+
 // Leaves out the needs of the hidden networks.
 pub fn Report.new(lab: Lab, hidden: Set<Int> = Set()) -> Report {
   proved require lab.has_sound_cabling()
+  spec shown = lab.needs.filter(need => not hidden.has(need.network))
+  claim result.need_count == shown.size
+  claim result.unmet.map(unmet => unmet.need) == shown.filter(need => not is_met(lab, need))
+  claim every unmet in result.unmet {
+    is_least_fix(lab, unmet.need.network, unmet.need.from, unmet.need.to, unmet.fix)
+  }
 
   needs = lab.needs.filter(need => not hidden.has(need.network))
   failing = failing_needs(lab, needs)
@@ -28,9 +38,22 @@ pub fn failing_networks(lab: Lab) -> List<Int> {
   Set.of(failing_needs(lab, lab.needs).map(need => need.network)).keys()
 }
 
+spec fn tells_travel(lab: Lab, network: Int, firsts: [Int]) -> Bool {
+  every a in 0..firsts.size {
+    every b in 0..firsts.size {
+      (firsts[a] == firsts[b]) == can_travel(lab, network, lab.cables.size, a, b)
+    }
+  }
+}
+
 fn failing_needs(lab: Lab, needs: [Need]) -> List<Need> {
+  claim result == needs.filter(need => not is_met(lab, need))
+
   var firsts_by_network = Map<Int, List<Int>>(), failing = List<Need>()
-  for need in needs {
+  for done, need in needs {
+    invariant failing == needs[..done].filter(earlier => not is_met(lab, earlier))
+    invariant every network, known in firsts_by_network { tells_travel(lab, network, known) }
+
     firsts =
       firsts_by_network.get_or_insert_by(need.network, () => first_reachable(lab, need.network))
     if firsts[need.from] != firsts[need.to] { failing.push(need) }
@@ -43,6 +66,7 @@ fn failing_needs(lab: Lab, needs: [Need]) -> List<Need> {
 // whichever of its devices has more needs.
 fn fixes_for(lab: Lab, needs: [Need]) -> Map<Need, Fix?> {
   proved require lab.has_sound_cabling()
+  claim every need, fix in result { is_least_fix(lab, need.network, need.from, need.to, fix) }
 
   var counts = List.filled(lab.devices.size, 0)
   for need in needs {
@@ -58,8 +82,18 @@ fn fixes_for(lab: Lab, needs: [Need]) -> Map<Need, Fix?> {
 
   var fixes = Map<Need, Fix?>()
   for (network, hub, direction), group in groups {
+    invariant every need, fix in fixes { is_least_fix(lab, need.network, need.from, need.to, fix) }
+
     found = find_fixes(lab, network, hub, direction)
+    prove every need in group {
+      need.network == network and (need.from == hub or need.to == hub)
+    }
+
     for need in group {
+      invariant every done, fix in fixes {
+        is_least_fix(lab, done.network, done.from, done.to, fix)
+      }
+
       fixes[need] = found[if need.from == hub { need.to } else { need.from }]
     }
   }

@@ -79,6 +79,11 @@ proof fn travel_goes_on(lab: Lab, network: Int, count: Int, also: [Int], a: Int,
   }
 }
 
+proof fn travel_goes_back(lab: Lab, network: Int, count: Int, also: [Int], a: Int, b: Int) {
+  claim can_travel_with(lab, network, count, a, b, also)
+    == can_travel_with(lab, network, count, b, a, also)
+}
+
 proof fn travel_crosses(lab: Lab, network: Int, count: Int, also: [Int], exit: Cable) {
   require 0 <= count <= lab.cables.size
   require any at in 0..count { lab.cables[at].joins(exit.from, exit.to) }
@@ -196,5 +201,18 @@ proof fn settled_fixes_are_least(lab: Lab, network: Int, hub: Int, best: [Fix?],
     // A device that has no fix is put out of reach.
     heights = best.map(fix => if fix is some(ports) { Int(ports.size) } else { others.size + 1 })
     each_step_climbs_one(lab, network, others, heights, others, hub, device)
+  }
+}
+
+proof fn fixes_work_both_ways(lab: Lab, network: Int, a: Int, b: Int, fix: Fix?) {
+  require is_least_fix(lab, network, a, b, fix)
+  claim is_least_fix(lab, network, b, a, fix)
+
+  if fix is some(ports) { travel_goes_back(lab, network, lab.cables.size, ports, a, b) }
+  prove every others: List<Int> {
+    can_travel_with(lab, network, lab.cables.size, b, a, others)
+      == can_travel_with(lab, network, lab.cables.size, a, b, others)
+  } by {
+    travel_goes_back(lab, network, lab.cables.size, others, a, b)
   }
 }
