@@ -154,3 +154,34 @@ pub fn islands(lab: Lab, network: Int) -> List<List<Int>> {
 
   found
 }
+
+proof fn travel_ignores_other_networks(
+  lab: Lab,
+  other: Lab,
+  network: Int,
+  count: Int,
+  a: Int,
+  b: Int,
+  also: [Int],
+) {
+  require lab.agrees_on(other, network)
+  claim can_travel_with(lab, network, count, a, b, also)
+    == can_travel_with(other, network, count, a, b, also)
+}
+
+// The picture is drawn from the lab without its hidden networks. The claims on `islands` put them
+// wholly in terms of `has_network` and `can_travel`, so a shown network has the same ones there.
+pub proof fn hiding_leaves_the_rest_alone(
+  lab: Lab,
+  hidden: Set<Int>,
+  network: Int,
+  a: Int,
+  b: Int,
+) {
+  require not hidden.has(network)
+  claim has_network(lab.without(hidden), network, a) == has_network(lab, network, a)
+  claim can_travel(lab.without(hidden), network, lab.cables.size, a, b)
+    == can_travel(lab, network, lab.cables.size, a, b)
+
+  travel_ignores_other_networks(lab, lab.without(hidden), network, lab.cables.size, a, b, [])
+}

@@ -101,9 +101,25 @@ pub fn Lab.breaks(self, network: Int) -> List<Break> {
   @cables.filter_map(cable => if @passage(cable, network) is :broken(found) { found } else { none })
 }
 
+// Whether the labs have the same cabling, and allow this network on the same ports.
+pub spec fn Lab.agrees_on(self, other: Lab, network: Int) -> Bool {
+  @devices == other.devices
+    and @cables == other.cables
+    and @ports.size == other.ports.size
+    and every at, port in @ports {
+      port.device == other.ports[at].device
+        and port.allowed.has(network) == other.ports[at].allowed.has(network)
+    }
+}
+
 // Returns the lab with these networks taken off every port, so that they have no strands. They stay
 // in `networks`, so that the others keep their positions, and with those their colors.
 pub fn Lab.without(self, hidden: Set<Int>) -> Lab {
+  claim every network: Int { hidden.has(network) or @agrees_on(result, network) }
+  claim every port in result.ports {
+    every network in hidden { not port.allowed.has(network) }
+  }
+
   ports = @ports.map(port => Port { ..port, allowed: port.allowed.difference(hidden) })
   Lab { ..self, ports, hidden }
 }
@@ -169,4 +185,17 @@ pub fn Lab.networks_between(self, from: Size, to: Size) -> List<Int> {
   }
 
   found
+}
+
+// So hiding some networks doesn't change another's breaks.
+pub proof fn breaks_ignore_other_networks(lab: Lab, other: Lab, network: Int) {
+  require lab.has_sound_cabling(), lab.agrees_on(other, network)
+  claim if lab.breaks(network) returns ours {
+    if other.breaks(network) returns theirs { ours == theirs }
+  }
+
+  prove every cable in lab.cables {
+    lab.ports[cable.from].allowed.has(network) == other.ports[cable.from].allowed.has(network)
+      and lab.ports[cable.to].allowed.has(network) == other.ports[cable.to].allowed.has(network)
+  }
 }
