@@ -116,8 +116,6 @@ pub fn find_fixes(lab: Lab, network: Int, hub: Size, direction: Direction) -> Li
 
     visit = search.next_visit() else break
     for done, cable in exits[visit.device] {
-      invariant search.best.size == exits.size, has_at_most(search.best, hub, 0)
-      invariant all_work(lab, network, hub, search.best)
       invariant search.is_waiting(visit.device) or search.best[visit.device] == visit.fix
       invariant every device, cables in exits {
         search.is_waiting(device) or every at, other in cables {
@@ -131,7 +129,6 @@ pub fn find_fixes(lab: Lab, network: Int, hub: Size, direction: Direction) -> Li
     }
   }
 
-  prove every cable in lab.cables { is_settled(lab, network, search.best, cable) }
   prove every device, fix in search.best { is_least_fix(lab, network, hub, device, fix) } by {
     settled_fixes_are_least(lab, network, hub, search.best, device)
   }

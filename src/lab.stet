@@ -193,9 +193,4 @@ pub proof fn breaks_ignore_other_networks(lab: Lab, other: Lab, network: Int) {
   claim if lab.breaks(network) returns ours {
     if other.breaks(network) returns theirs { ours == theirs }
   }
-
-  prove every cable in lab.cables {
-    lab.ports[cable.from].allowed.has(network) == other.ports[cable.from].allowed.has(network)
-      and lab.ports[cable.to].allowed.has(network) == other.ports[cable.to].allowed.has(network)
-  }
 }

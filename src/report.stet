@@ -90,10 +90,6 @@ fn fixes_for(lab: Lab, needs: [Need]) -> Map<Need, Fix?> {
     }
 
     for need in group {
-      invariant every done, fix in fixes {
-        is_least_fix(lab, done.network, done.from, done.to, fix)
-      }
-
       fixes[need] = found[if need.from == hub { need.to } else { need.from }]
     }
   }

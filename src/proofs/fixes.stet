@@ -178,11 +178,8 @@ proof fn each_step_climbs_one(
       height_at(heights, device_of(lab, cable.to)),
     )
     lowered = heights.map(height => if height > foot { height - 1 } else { height })
-    prove every index, other in lab.cables { index == at or not other.ends_at(steps[0]) }
-    prove every port in steps { port == steps[0] or steps[1..].has(port) }
     each_step_climbs_one(lab, network, also, lowered, steps[1..], a, b)
   } else {
-    prove every port in steps { port == steps[0] or steps[1..].has(port) }
     each_step_climbs_one(lab, network, also, heights, steps[1..], a, b)
   }
 }
