@@ -145,6 +145,9 @@ pub fn islands(lab: Lab, network: Int) -> List<List<Int>> {
   starts = devices.filter(device => is_member[device] and firsts[device] == device)
   found = starts.map(first => devices.filter(device => firsts[device] == first))
   prove devices.all_distinct(device => device)
+
+  // The prover only finds this by itself after a long search.
+  prove every island in found { island.all_distinct(device => device) }
   prove every device in 0..lab.devices.size { is_member[device] == starts.has(firsts[device]) }
   prove every a in 0..lab.devices.size {
     every b in 0..lab.devices.size {
