@@ -13,14 +13,11 @@ pub type Direction = from_hub | to_hub
 // Whether allowing the network at the fix's ports lets it travel between the devices, and no fewer
 // ports would. If there's no fix, no ports at all would.
 pub spec fn is_least_fix(lab: Lab, network: Int, a: Int, b: Int, fix: Fix?) -> Bool {
-  (if fix is some(ports) {
-    can_travel_with(lab, network, lab.cables.size, a, b, ports)
-  } else {
-    true
-  })
+  count = lab.cables.size
+  (fix is none or (fix is some(ports) and can_travel_with(lab, network, count, a, b, ports)))
     and every others: List<Int> {
-      if can_travel_with(lab, network, lab.cables.size, a, b, others) {
-        fix is some(ports) and ports.size <= others.size
+      if can_travel_with(lab, network, count, a, b, others) {
+        fix is some(fewest) and fewest.size <= others.size
       }
     }
 }
