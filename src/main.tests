@@ -118,6 +118,10 @@ test "--check lists the needs that fail, in order, and exits with 4" with scenar
   })
 }
 
+test "the report is saved whole or not at all" with scenarios {
+  with_tool(() => check_all_or_nothing("lab.txt --check -o old.svg"))
+}
+
 test "only a check of a failing need exits with 4" with scenarios {
   failing = office + "need 20 nas pxe"
   with_tool(() => {
