@@ -72,7 +72,7 @@ colors, and the picture says how many are hidden. The whole description is still
   island, and names both ports of every break. Its entries are in columns if the drawing is wide enough.
 
 ## What's proved, and what's tested
-Proved, for every lab that gets drawn:
+Proved, for every lab that gets drawn or checked:
 - A description is only accepted if each cable joins two different ports, and no port has two cables.
 - A network is found to cross a cable exactly when both ports allow it, and to break exactly when
   only one does. Each such cable gives one break, which names its two ports and blames the one that
@@ -83,29 +83,41 @@ Proved, for every lab that gets drawn:
 - When a cable is drawn, after all reordering, both of its ports have one lane for each network that
   either allows, and no others. The lanes are in the same order at both ends, or in the opposite order
   if the ports face the same way, as at the ends of a hairpin.
+- The report counts every need of the shown networks, and lists, in order, exactly those whose network
+  can't travel between their devices. Two different devices share an island exactly when it can.
+- Allowing the network at a fix's ports meets the need, and no fewer ports would. A need has no fix only
+  if no ports at all would meet it. Fixes come from the whole lab, whatever is hidden.
+- Hiding networks takes them off every port. For a network that's still shown, it changes neither its
+  breaks nor what makes its islands: the devices that have it, and where it can travel.
 
 The proofs stop before coordinates, wording and SVG, and don't show that a run finishes.
 
 Only tested:
 - That a description means what it says, that a valid one is accepted, and that a mistake is reported
-  with its line.
-- The picture. The scripts in test/, which need Python 3.9, follow the lines of 200 small random labs
-  and of three with 18 devices and 26 networks. They check:
+  with its line. That includes the needs' order and repeats, and which networks `--only` chooses.
+- The order of a fix's ports, and which fix wins a tie, against every path in small random labs.
+- The report's wording and exit code, and that the picture has the same lines.
+- The picture. The scripts in test/, which need Python 3.9, follow the lines of 440 small random labs,
+  some with needs or with `--only`, and of four with 18 or 20 devices and 26 networks. They check:
   - the strands, the breaks, each port's warning, and each legend entry's count, devices and ports,
     against the description;
+  - the ports labeled "allow", which breaks are red and which gray, and the key;
+  - that hidden networks take no room, and the others keep their colors;
+  - that the legend's entries are in order and don't overlap;
   - that no strands cross within a cable, no cable runs through a device and no lines coincide;
   - that strands stay in their cable's sheath, no sheath, device or socket is painted over what it
-    holds, and a break is dashed, with a red cross;
+    holds, and a break is dashed, with a cross;
   - that lettering stays on the page, and clear of other lettering and of the lines. This assumes a
     font no wider than DejaVu Sans Mono, with two columns for a Chinese character.
 - Strands that leave a device by the same ports lie side by side: at both ends of a cable if any order
   allows that, and otherwise at one.
 - Crossings are reduced by a search, which doesn't always find the fewest. test/ordinary_lab.py fails
-  if those in the three larger labs grow.
-- The picture is saved whole or not at all, under simulated kills, power losses and disk failures.
+  if those in its three labs grow.
+- The picture or the report is saved whole or not at all, under simulated kills, power losses and disk failures.
 - `--out` never replaces the description, however the two are named.
 - No two of the first 200 networks have colors that look the same, by their distance in Oklab. This
   doesn't allow for color blindness.
 - Size: 2,000 devices, or all 4,094 VLANs, take seconds. The picture is then too large to read.
+  Checking 170,000 needs between one device and 2,048 others takes under a second.
 
 Indexes and arithmetic that aren't proved safe are checked at run time.
