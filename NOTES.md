@@ -1,7 +1,10 @@
 # Notes
 
 ## Open questions about the spec
-None.
+- Which devices are idle, when one has no port that allows a shown network, but is part of the trouble?
+  The ticket for `--trim` has no such case. One that blocks a shown network has to be drawn, by rule 2.
+  Today `--trim` also draws one that a line of the report names, as a failing need's device or in its
+  fix, so that no "allow" label is lost. Should those be left out?
 
 ## Rules that must always hold
 1. A strand crosses a cable exactly when both ports allow its network.
@@ -19,8 +22,11 @@ None.
 9. Allowing the network at a fix's ports always meets the need, and no fewer ports would.
 10. The report, the picture and the legend's islands always agree on whether a need is met.
 11. `--only` never changes a shown network's islands, breaks or fixes.
+12. `--trim` never changes the report, the exit code or a network's color, and no device is left out
+    without it.
+13. The devices drawn and the number left out add up to the lab's devices.
 
-With `--only`, rules 1, 2 and 4 are about the networks that are shown.
+With `--only`, rules 1, 2 and 4 are about the networks that are shown. `--trim` is no exception to any rule.
 
 ## Other rules
 - A network's islands are made of every device that has a port that allows it, cabled or not. So a
@@ -39,6 +45,11 @@ With `--only`, rules 1, 2 and 4 are about the networks that are shown.
   gray ones get a warning each, as in "blocks 105; allow 105; also blocks 18 networks".
 - A count of several islands is red in the legend, whether or not a need fails.
 - The picture only mentions hidden networks if there are some.
+- `--trim` leaves out a device unless one of its ports allows a shown network, one blocks a shown
+  network, or a line of the report names it. With it go its cables, and the ports at their other ends.
+  Every other port and cable stays, and what remains is laid out as if it were the whole lab.
+- The number of devices left out comes after the report and the number of hidden networks, and only if
+  there are some.
 - The list after `--only` is checked against the description, so a mistake there is reported first.
 - The report shows a control character in a name as U+FFFD, so that it can't act on a terminal.
 - The legend's entries run down each column and then across. The columns are equally wide, as short as
