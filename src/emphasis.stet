@@ -1,4 +1,5 @@
 // Decides what the picture shows in red, so that the diagram and the legend agree.
+import ./excerpt { Excerpt }
 import ./lab { Lab }
 import ./report { Report }
 
@@ -13,6 +14,11 @@ pub fn Emphasis.new(lab: Lab, report: Report) -> Emphasis {
   }
 
   Emphasis { has_needs: not lab.needs.is_empty(), to_allow }
+}
+
+// The same emphasis, with the ports numbered as they are in the excerpt.
+pub fn Emphasis.for_excerpt(self, excerpt: Excerpt) -> Emphasis {
+  Emphasis { has_needs: @has_needs, to_allow: excerpt.ports.map(port => @to_allow[port]) }
 }
 
 pub fn Emphasis.networks_to_allow(self, port: Int) -> List<Int> { @to_allow[port].keys() }

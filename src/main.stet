@@ -1,4 +1,4 @@
-// strands [FILE] [-o OUT] [--check] [--only NETWORKS]
+// strands [FILE] [-o OUT] [--check] [--only NETWORKS] [--trim]
 import cli
 import io
 import system
@@ -13,6 +13,7 @@ data Options {
   out: cli.FileOrDash?,  // where to save the SVG or the report (default: standard output)
   check: Bool,  // report the needs that fail in place of drawing, and exit with 4 if any do
   only: Text?,  // show just these: all, failing, or IDs and ranges such as 10,20-29
+  trim: Bool,  // leave out of the picture any device with no shown strand or failing need
 }
 
 Options is cli.Cli {
@@ -56,7 +57,12 @@ fn run(options: Options) -> u8 {
 
   hidden = hidden_networks(lab, options.only else "all")
   report = Report(lab, hidden)
-  output = if options.check { report.text(lab) } else { page.svg(lab.without(hidden), report) }
+  output = if options.check {
+    report.text(lab)
+  } else {
+    page.svg(lab.without(hidden), report, options.trim)
+  }
+
   io.save_or_print(out, add => add(output)) catch e { fail Failure.write_failed("{e}") }
 
   if options.check and not report.is_all_met() { 4 } else { 0 }

@@ -2,6 +2,8 @@
 import markup
 import ./diagram
 import ./emphasis { Emphasis }
+import ./excerpt { Excerpt }
+import ./idle { idle_devices }
 import ./lab { Lab }
 import ./legend
 import ./report { Report }
@@ -11,14 +13,18 @@ const margin = 28
 const title_height = 36
 const line_height = 20
 
-pub fn svg(lab: Lab, report: Report) -> Text {
+// `trim` only affects the diagram. The report and the legend are always about the whole lab.
+pub fn svg(lab: Lab, report: Report, trim: Bool) -> Text {
   proved require lab.has_sound_cabling()
 
   title = if lab.title.is_empty() { "Virtual networks" } else { lab.title[..] }
   emphasis = Emphasis(lab, report)
-  drawing = diagram.draw(lab, emphasis)
+  drawn = Excerpt(lab, if trim { idle_devices(lab, report) } else { Set() })
+  left_out_count = lab.devices.size - drawn.lab.devices.size
+  drawing = diagram.draw(drawn.lab, emphasis.for_excerpt(drawn))
   entries = legend.draw(lab, emphasis, drawing.width)
   var figures: List<Figure> = [drawing, legend.draw_key(lab), entries]
+  if left_out_count > 0 { figures.insert(0, draw_left_out_count(left_out_count)) }
   if not lab.hidden.is_empty() { figures.insert(0, draw_hidden_count(lab.hidden.size)) }
   if not lab.needs.is_empty() { figures.insert(0, draw_report(lab, report)) }
 
@@ -49,6 +55,10 @@ fn draw_report(lab: Lab, report: Report) -> Figure {
 
 fn draw_hidden_count(count: Int) -> Figure {
   draw_lines(["{count} network{if count == 1 { "" } else { "s" }} hidden"], "name hidden-count")
+}
+
+fn draw_left_out_count(count: Int) -> Figure {
+  draw_lines(["{count} device{if count == 1 { "" } else { "s" }} left out"], "name left-out-count")
 }
 
 fn draw_lines(lines: [Text], class: Str) -> Figure {
