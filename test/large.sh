@@ -42,6 +42,12 @@ expect_count fabric.svg 'class="device"' 2116
 expect_count fabric.svg '>1 island<' 83
 "$PROGRAM" fabric.txt | cmp - fabric.svg
 
+# Network 1 is on the spines, the first leaf and 5 of its hosts. With every network, nothing is idle.
+timeout 60 "$PROGRAM" fabric.txt --only 1 --trim -o trimmed.svg
+expect_count trimmed.svg 'class="device"' 10
+expect_count trimmed.svg '>2106 devices left out<' 1
+timeout 60 "$PROGRAM" fabric.txt --trim | cmp - fabric.svg
+
 # Checks a lab with a failing need, and leaves the report in report.txt.
 check() {
   code=0

@@ -34,13 +34,14 @@ def shown_networks(lab, only):
 class Report:
     def __init__(self, lab, shown):
         needs = [need for need in lab.needs if need[0] in shown]
-        self.lines, self.has_needs = [], bool(lab.needs)
+        self.lines, self.named_devices, self.has_needs = [], set(), bool(lab.needs)
         self.to_allow = {port: set() for port in lab.ports}
         for network, a, b in needs:
             fix = fix_for(lab, network, a, b)
             if fix != []:
                 advice = f"allow at {', '.join(fix)}" if fix else "no cables join them"
                 self.lines.append(f"{network} {a} to {b}: {advice}")
+                self.named_devices |= {a, b, *map(device_of, fix or [])}
             for port in fix or []:
                 self.to_allow[port].add(network)
         self.count = f"needs met: {len(needs) - len(self.lines)} of {len(needs)}"

@@ -217,9 +217,10 @@ def draw(description, *options):
     return Picture(svg)
 
 
-def check(lab, only=None):
+def check(lab, only=None, trim=False):
     """Returns the lab's picture, if it keeps every rule. `only` is "failing" or a list of IDs."""
     options = ["--only", only if only == "failing" else ",".join(map(str, only))] if only else []
+    options += ["--trim"] if trim else []
     try:
         picture = draw(lab.describe(), *options)
         check_picture(picture, lab, shown_networks(lab, only), options)
@@ -229,13 +230,29 @@ def check(lab, only=None):
     return picture
 
 
+def trimmed(ports, cables, report):
+    """Returns the devices, ports and cables that --trim draws. `ports` has only the shown networks."""
+    devices = {device_of(port) for port in ports if ports[port]} | report.named_devices
+    devices |= {device_of(port) for a, b in cables if ports[a] != ports[b] for port in (a, b)}
+    cut = [cable for cable in cables if not set(map(device_of, cable)) <= devices]
+    kept = [port for port in ports if device_of(port) in devices and not any(port in cable for cable in cut)]
+    return devices, {port: ports[port] for port in kept}, [cable for cable in cables if cable not in cut]
+
+
 def check_picture(picture, lab, ids, options):
-    ports, cables = {port: allowed & set(ids) for port, allowed in lab.ports.items()}, lab.cables
+    all_ports = {port: allowed & set(ids) for port, allowed in lab.ports.items()}
+    all_devices = set(map(device_of, all_ports))
     hidden = len(lab.ids) - len(ids)
     notes = {0: [], 1: ["1 network hidden"]}.get(hidden, [f"{hidden} networks hidden"])
     assert picture.texts(picture.root, "hidden-count") == notes
-    assert set(picture.devices) == set(map(device_of, ports))
     report = Report(lab, ids)
+    devices, ports, cables = all_devices, all_ports, lab.cables
+    if "--trim" in options:
+        devices, ports, cables = trimmed(all_ports, lab.cables, report)
+    assert set(picture.devices) == devices
+    left_out = len(all_devices) - len(picture.boxes)
+    notes = {0: [], 1: ["1 device left out"]}.get(left_out, [f"{left_out} devices left out"])
+    assert picture.texts(picture.root, "left-out-count") == notes
     check_report(picture, lab, report, options)
     check_key(picture, report)
     assert list(picture.legend) == ids and len(picture.network_of) == len(ids)
@@ -250,7 +267,7 @@ def check_picture(picture, lab, ids, options):
     for port in ports:
         check_port(picture, report, ports, port, peers.get(port))
     for network in ids:
-        check_entry(picture, report, ports, cables, network)
+        check_entry(picture, report, all_ports, lab.cables, network)
         assert picture.texts(picture.legend[network], "name")[0] == lab.labels.get(network, "")
     assert picture.texts(picture.root, "title") == [lab.title or "Virtual networks"]
     check_columns(picture)
