@@ -5,14 +5,60 @@ import ./lab { Cable, Lab, Port }
 // their colors. `ports` has the position in the whole lab of each of the excerpt's ports.
 pub data Excerpt { lab: Lab, ports: List<Size> }
 
+spec fn is_on_kept_device(whole: Lab, left_out: Set<Int>, port: Int) -> Bool {
+  whole.ports.get(port) is some(found) and not left_out.has(found.device)
+}
+
+spec fn keeps_cable(whole: Lab, left_out: Set<Int>, cable: Cable) -> Bool {
+  is_on_kept_device(whole, left_out, cable.from) and is_on_kept_device(whole, left_out, cable.to)
+}
+
+spec fn keeps_port(whole: Lab, left_out: Set<Int>, port: Int) -> Bool {
+  is_on_kept_device(whole, left_out, port) and every cable in whole.cables {
+    not cable.ends_at(port) or keeps_cable(whole, left_out, cable)
+  }
+}
+
 // The devices' cables go with them, and so do the ports at both ends of those. It has no needs.
 pub fn Excerpt.new(whole: Lab, left_out: Set<Int>) -> Excerpt {
+  proved require whole.has_sound_cabling()
+  spec devices_kept = range_list(0, whole.devices.size).filter(device => not left_out.has(device))
+  spec cables_kept = whole.cables.filter(cable => keeps_cable(whole, left_out, cable))
+  claim result.lab.networks == whole.networks, result.lab.has_sound_cabling()
+  claim result.lab.devices.size == devices_kept.size
+  claim every at, device in devices_kept { result.lab.devices[at] == whole.devices[device] }
+
+  // A port that's kept has the same name and networks, and is on the same device.
+  claim result.ports.size == result.lab.ports.size, result.ports.all_distinct(port => port)
+  claim every port in 0..whole.ports.size {
+    result.ports.has(port) == keeps_port(whole, left_out, port)
+  }
+
+  claim every at, port in result.lab.ports {
+    original = whole.ports[result.ports[at]]
+    port.name == original.name
+      and port.allowed == original.allowed
+      and devices_kept[port.device] == original.device
+  }
+
+  // A cable that's kept joins the same ports.
+  claim result.lab.cables.size == cables_kept.size
+  claim every at, cable in result.lab.cables {
+    result.ports[cable.from] == cables_kept[at].from
+      and result.ports[cable.to] == cables_kept[at].to
+  }
+
   peers = whole.peers()
   devices = Selection(List.filled_by(whole.devices.size, device => not left_out.has(device)))
   ports = Selection(List.filled_by(whole.ports.size, port => {
     not left_out.has(whole.ports[port].device)
       and not (peers[port] is some(peer) and left_out.has(whole.ports[peer].device))
   }))
+
+  prove every cable in whole.cables {
+    (ports.positions[cable.from] is not none and ports.positions[cable.to] is not none)
+      == keeps_cable(whole, left_out, cable)
+  }
 
   lab = Lab {
     title: whole.title,
@@ -36,6 +82,14 @@ pub fn Excerpt.new(whole: Lab, left_out: Set<Int>) -> Excerpt {
 type Selection { kept: List<Size>, positions: List<Size?> }
 
 fn Selection.new(is_kept: [Bool]) -> Selection {
+  claim result.kept == range_list(0, is_kept.size).filter(item => is_kept[item])
+  claim result.positions.size == is_kept.size
+  claim every at, item in result.kept { item < is_kept.size and result.positions[item] == at }
+  claim every item, position in result.positions {
+    (position is not none) == is_kept[item]
+      and if position is some(at) { at < result.kept.size and result.kept[at] == item }
+  }
+
   var kept = List<Size>(), positions = List<Size?>()
   for item in 0..is_kept.size {
     positions.push(if is_kept[item] { kept.size } else { none })

@@ -29,6 +29,10 @@ pub spec fn Cable.joins(self, a: Int, b: Int) -> Bool {
 
 pub spec fn Cable.ends_at(self, port: Int) -> Bool { @from == port or @to == port }
 
+pub spec fn Lab.is_port_of(self, port: Int, device: Int) -> Bool {
+  @ports.get(port) is some(found) and found.device == device
+}
+
 // Each cable joins two different ports of the lab, and no port has two cables.
 pub spec fn Lab.has_sound_cabling(self) -> Bool {
   every later, cable in @cables {
