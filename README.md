@@ -8,6 +8,7 @@ the devices, orders the strands to limit crossings, and shows exactly where a ne
     out/strands < examples/lab.txt > lab.svg
     out/strands --check examples/lab.txt
     out/strands --only failing examples/lab.txt -o lab.svg
+    out/strands --only failing --trim examples/lab.txt -o lab.svg
 
 It exits with 1 for a mistake in the lab's description, with 2 for a wrong option or a file that
 can't be read, and with 3 if the output can't be saved. A broken network isn't an error, and
@@ -56,8 +57,20 @@ switch would. Before you make one, check that the devices on its way really do b
 ## Showing fewer networks
 `--only NETWORKS`, written as in a need, limits the strands, tags, warnings, legend entries and needs to
 those networks, in the picture and the report alike. `--only failing` chooses the networks that have a
-failing need, which may be none. Every device, port and cable is still drawn, networks keep their
-colors, and the picture says how many are hidden. The whole description is still checked for mistakes.
+failing need, which may be none. Every device, port and cable is still drawn unless you add `--trim`.
+Networks keep their colors, and the picture says how many are hidden. The whole description is still
+checked for mistakes.
+
+## Leaving out idle devices
+`--trim` leaves idle devices out of the picture, with or without `--only`, and says how many. A device
+is idle unless:
+- one of its ports allows a shown network, even with no cable;
+- one of its ports blocks a shown network, so that a strand breaks there; or
+- the report names it, as one of a failing need's two devices or in a fix.
+
+An idle device's cables go too, and so do the ports that they plugged into. Every other port and cable
+stays, even if it's empty, and what remains is laid out afresh. The report and the legend's entries say
+what they would without `--trim`, and it has no effect on `--check`.
 
 ## Reading the picture
 - If the lab has needs, the report's lines are under the title, with the count first.
@@ -89,6 +102,10 @@ Proved, for every lab that gets drawn or checked:
   if no ports at all would meet it. Fixes come from the whole lab, whatever is hidden.
 - Hiding networks takes them off every port. For a network that's still shown, it changes neither its
   breaks nor what makes its islands: the devices that have it, and where it can travel.
+- The devices that `--trim` finds idle are exactly those that no strand reaches, whole or broken, and
+  that the report doesn't name. Cutting them out of the lab takes just them, their cables and the ports
+  at the ends of those, and never a cable that has a strand. The other ports keep their names, devices
+  and networks, and the other cables join the same ports.
 
 The proofs stop before coordinates, wording and SVG, and don't show that a run finishes.
 
@@ -103,6 +120,8 @@ Only tested:
     against the description;
   - the ports labeled "allow", which breaks are red and which gray, and the key;
   - that hidden networks take no room, and the others keep their colors;
+  - with `--trim`, in 200 more labs, which devices, ports and cables are drawn, the number left out,
+    that no break, warning or color changes, and that nothing that's left out takes room;
   - that the legend's entries are in order and don't overlap;
   - that no strands cross within a cable, no cable runs through a device and no lines coincide;
   - that strands stay in their cable's sheath, no sheath, device or socket is painted over what it
