@@ -51,8 +51,9 @@ A need's fix is the fewest ports that would also have to allow the network, in t
 the first device to the second. Ties go to the ports that were declared earliest. Each fix is worked
 out alone, on the lab as described, so making one may shorten another.
 
-**A fix may pass through any device, even a host,** since every device is taken to join its ports as a
-switch would. Before you make one, check that the devices on its way really do bridge.
+**A need may be met, or a fix may pass, through any device, even a host,** since every device is taken to
+join its ports as a switch would. Before you rely on either, check that the devices on its way really
+do bridge.
 
 ## Showing fewer networks
 `--only NETWORKS`, written as in a need, limits the strands, tags, warnings, legend entries and needs to
@@ -86,28 +87,29 @@ what they would without `--trim`, and it has no effect on `--check`.
 
 ## What's proved, and what's tested
 Proved, for every lab that gets drawn or checked:
-- A description is only accepted if each cable joins two different ports, and no port has two cables.
-- A network is found to cross a cable exactly when both ports allow it, and to break exactly when
-  only one does. Each such cable gives one break, which names its two ports and blames the one that
-  doesn't allow the network. The legend gets one line for each break.
-- The number of islands that's handed to the legend is exact. Each device that has the network is in
-  exactly one island, and no other device is in any. No island is empty, and each holds just the
-  devices that the network can travel between, once each.
-- When a cable is drawn, after all reordering, both of its ports have one lane for each network that
-  either allows, and no others. The lanes are in the same order at both ends, or in the opposite order
-  if the ports face the same way, as at the ends of a hairpin.
-- The report counts every need of the shown networks, and lists, in order, exactly those whose network
-  can't travel between their devices. Two different devices share an island exactly when it can.
+- Each cable joins two different ports, and no port has two cables.
+- A network crosses a cable exactly when both ports allow it, and breaks exactly when only one does.
+  Each break names the cable's two ports, blames the one that blocks, and gets one line in the legend.
+- A network's number of islands is exact. Each device that has the network is in exactly one island,
+  and no other device is in any. Two devices share an island exactly when the network can travel
+  between them.
+- However strands are reordered, a cable has one for each network that either port allows, and no
+  others. No two of them change places between its ends.
+- The report counts every need of the shown networks. It lists, in order, exactly those whose network
+  can't travel between their devices.
 - Allowing the network at a fix's ports meets the need, and no fewer ports would. A need has no fix only
-  if no ports at all would meet it. Fixes come from the whole lab, whatever is hidden.
-- Hiding networks takes them off every port. For a network that's still shown, it changes neither its
-  breaks nor what makes its islands: the devices that have it, and where it can travel.
-- The devices that `--trim` finds idle are exactly those that no strand reaches, whole or broken, and
-  that the report doesn't name. Cutting them out of the lab takes just them, their cables and the ports
-  at the ends of those, and never a cable that has a strand. The other ports keep their names, devices
-  and networks, and the other cables join the same ports.
+  if no choice of ports would meet it. Both hold for the whole lab, whatever is hidden.
+- Hiding networks takes them off every port, and changes no shown network's breaks or islands.
+- A device is idle exactly when no strand reaches it, whole or broken, and the report doesn't name it.
+- Leaving out the idle devices removes just them, their cables and those cables' ports, and never a
+  cable that has a strand. Every other port and cable stays as it was.
 
-The proofs stop before coordinates, wording and SVG, and don't show that a run finishes.
+The proofs share these limits:
+- They take every device to join its ports as a switch would, so they don't show that traffic gets
+  through a real host.
+- They cover each step's answer. Passing it on to the next step, as the options ask, is only tested. So
+  are coordinates, wording and SVG.
+- They don't show that a run finishes.
 
 Only tested:
 - That a description means what it says, that a valid one is accepted, and that a mistake is reported
@@ -133,10 +135,12 @@ Only tested:
 - Crossings are reduced by a search, which doesn't always find the fewest. test/ordinary_lab.py fails
   if those in its three labs grow.
 - The picture or the report is saved whole or not at all, under simulated kills, power losses and disk failures.
-- `--out` never replaces the description, however the two are named.
+- `--out` doesn't replace the description, however the two are named. It can't tell if the description
+  comes through a pipe, so `cat lab.txt | strands -o lab.txt` does replace it.
 - No two of the first 200 networks have colors that look the same, by their distance in Oklab. This
   doesn't allow for color blindness.
 - Size: 2,000 devices, or all 4,094 VLANs, take seconds. The picture is then too large to read.
-  Checking 170,000 needs between one device and 2,048 others takes under a second.
+  Checking 170,000 needs between one device and 2,048 others takes under a second. Failing needs between
+  many different pairs are slower: 85,000 of them among 1,024 pairs take over a minute.
 
 Indexes and arithmetic that aren't proved safe are checked at run time.
