@@ -187,6 +187,40 @@ test "a bad list after --only is a wrong option, and nothing is written" with sc
   })
 }
 
+// A lab with no needs. Only the networks that nas allows cross its one cable.
+fn pxe_and_nas(ids: [Int], nas_allows: Str) -> Text {
+  networks = ids.map(id => "network {id}\n").join("")
+  devices = "device pxe\n  port eth0 all\ndevice nas\n  port eth0 {nas_allows}\n"
+  "{networks}{devices}cable pxe:eth0 nas:eth0\n"
+}
+
+test "a second --only adds to the first" with scenarios {
+  lab = pxe_and_nas([10, 20, 30], "10,30") + "need all pxe nas\n"
+  stdout = "20 pxe to nas: allow at nas:eth0\nneeds met: 1 of 2\n"
+  with_tool(() => {
+    expect run_command("--check --only 20 --only 10", input: lab)
+      == CommandResult { exit_code: 4, stdout }
+    expect run_command("--check --only 99 --only 10", input: lab)
+      == CommandResult { exit_code: 2, stderr: "strands: --only: network 99 isn't declared\n" }
+  })
+}
+
+test "failing can be one of several choices, and a network that's chosen twice counts once"
+    with scenarios {
+  lab = pxe_and_nas([30, 10, 20, 40], "10,40") + "need all pxe nas\n"
+  stdout = """
+    30 pxe to nas: allow at nas:eth0
+    20 pxe to nas: allow at nas:eth0
+    needs met: 1 of 3
+
+    """
+
+  with_tool(() => {
+    expect run_command("--only 10-20 --check --only failing --only 10", input: lab)
+      == CommandResult { exit_code: 4, stdout }
+  })
+}
+
 const bench = """
   title Bench 3
   network 10 management
