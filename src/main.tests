@@ -180,8 +180,11 @@ test "a bad list after --only is a wrong option, and nothing is written" with sc
   )
 
   rest = each("", " --check", " -o old.svg")
+
+  // No other choice makes up for it, even one that shows every network.
+  (earlier, later) = each(("", ""), ("--only all ", ""), ("", " --only all"))
   with_tool(() => {
-    expect run_command("--only {only}{rest}", input: office)
+    expect run_command("{earlier}--only {only}{later}{rest}", input: office)
       == CommandResult { exit_code: 2, stderr: "strands: --only: {message}\n" }
     expect read_file("old.svg") == "old"
   })

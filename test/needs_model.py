@@ -24,11 +24,16 @@ def fix_for(lab, network, a, b):
     return min(fixes, key=lambda fix: (len(fix), [declared.index(port) for port in fix]), default=None)
 
 
-def shown_networks(lab, only):
-    """`only` is None, "failing" or a list of IDs."""
-    if only == "failing":
-        only = [need[0] for need in lab.needs if fix_for(lab, *need) != []]
-    return [network for network in lab.ids if only is None or network in only]
+def chosen_networks(lab, choice):
+    """`choice` is what follows one --only: "all", "failing" or a list of IDs."""
+    if choice == "failing":
+        return [need[0] for need in lab.needs if fix_for(lab, *need) != []]
+    return lab.ids if choice == "all" else choice
+
+
+def shown_networks(lab, choices):
+    chosen = [network for choice in choices for network in chosen_networks(lab, choice)]
+    return [network for network in lab.ids if not choices or network in chosen]
 
 
 class Report:

@@ -7,7 +7,8 @@ import random
 from picture_rules import check, draw, run
 from random_labs import random_lab, with_needs
 
-for seed in range(int(os.environ.get("LAB_COUNT", 90))):
+lab_count = int(os.environ.get("LAB_COUNT", 90))
+for seed in range(lab_count):
     rng = random.Random(seed)
     lab = with_needs(rng, random_lab(rng)) if seed % 5 else random_lab(rng)
     picture = check(lab, "failing" if seed % 3 == 0 else rng.sample(lab.ids, rng.randint(1, len(lab.ids))))
@@ -24,3 +25,10 @@ for seed in range(int(os.environ.get("LAB_COUNT", 90))):
         limited = draw(lab.describe(), "--only", ",".join(map(str, shown)))
         smaller = draw(dataclasses.replace(lab, ids=shown, ports=ports, spellings={}).describe())
         assert (limited.boxes, limited.sockets, limited.tags) == (smaller.boxes, smaller.sockets, smaller.tags)
+
+# Several choices may overlap, repeat one another or choose nothing.
+for seed in range(lab_count):
+    rng = random.Random(lab_count + seed)
+    lab = with_needs(rng, random_lab(rng))
+    lists = [rng.sample(lab.ids, rng.randint(1, min(3, len(lab.ids)))) for _ in range(5)]
+    check(lab, *rng.choices(lists + ["failing", "failing", "all"], k=rng.randint(2, 4)), trim=seed % 4 == 0)

@@ -217,13 +217,15 @@ def draw(description, *options):
     return Picture(svg)
 
 
-def check(lab, only=None, trim=False):
-    """Returns the lab's picture, if it keeps every rule. `only` is "failing" or a list of IDs."""
-    options = ["--only", only if only == "failing" else ",".join(map(str, only))] if only else []
-    options += ["--trim"] if trim else []
+def check(lab, *choices, trim=False):
+    """Returns the lab's picture, if it keeps every rule. Each choice gets an --only of its own, and is
+    "all", "failing" or a list of IDs."""
+    options = ["--trim"] if trim else []
+    for choice in choices:
+        options += ["--only", choice if isinstance(choice, str) else ",".join(map(str, choice))]
     try:
         picture = draw(lab.describe(), *options)
-        check_picture(picture, lab, shown_networks(lab, only), options)
+        check_picture(picture, lab, shown_networks(lab, choices), options)
     except Exception:
         print(f"The picture of this lab is wrong, with the options {options}:\n{lab.describe()}")
         raise

@@ -24,9 +24,9 @@ for seed in range(int(os.environ.get("LAB_COUNT", 200))):
         lab.ports[port] = set()
     if seed % 2:
         with_needs(rng, lab)
-    only = rng.choice([None, "failing" if lab.needs else None, [rng.choice(lab.ids)], [rng.choice(lab.ids)]])
+    choices = rng.choice([[], ["failing"] if lab.needs else [], [[rng.choice(lab.ids)]], [[rng.choice(lab.ids)]]])
 
-    picture, whole = check(lab, only, trim=True), check(lab, only)
+    picture, whole = check(lab, *choices, trim=True), check(lab, *choices)
     assert picture.network_of == whole.network_of, "networks keep their colors"
     assert trouble_in(picture) == trouble_in(whole), "no break or warning is lost"
 
