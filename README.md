@@ -62,6 +62,9 @@ failing need, which may be none. Every device, port and cable is still drawn unl
 Networks keep their colors, and the picture says how many are hidden. The whole description is still
 checked for mistakes.
 
+If you repeat `--only`, as in `--only failing --only 10`, each network that any of them chooses is shown,
+whatever their order. A mistake in any of them is refused.
+
 ## Leaving out idle devices
 `--trim` leaves idle devices out of the picture, with or without `--only`, and says how many. A device
 is idle unless:
@@ -116,8 +119,8 @@ Only tested:
   with its line. That includes the needs' order and repeats, and which networks `--only` chooses.
 - The order of a fix's ports, and which fix wins a tie, against every path in small random labs.
 - The report's wording and exit code, and that the picture has the same lines.
-- The picture. The scripts in test/, which need Python 3.9, follow the lines of 440 small random labs,
-  some with needs or with `--only`, and of four with 18 or 20 devices and 26 networks. They check:
+- The picture. The scripts in test/, which need Python 3.9, follow the lines of 530 small random labs,
+  some with needs or with one or more `--only`, and of four with 18 or 20 devices and 26 networks. They check:
   - the strands, the breaks, each port's warning, and each legend entry's count, devices and ports,
     against the description;
   - the ports labeled "allow", which breaks are red and which gray, and the key;

@@ -1,4 +1,4 @@
-// strands [FILE] [-o OUT] [--check] [--only NETWORKS] [--trim]
+// strands [FILE] [-o OUT] [--check] [--only NETWORKS]... [--trim]
 import cli
 import io
 import system
@@ -12,7 +12,7 @@ data Options {
   file: cli.FileOrDash?,  // the lab's description (default: standard input)
   out: cli.FileOrDash?,  // where to save the SVG or the report (default: standard output)
   check: Bool,  // report the needs that fail in place of drawing, and exit with 4 if any do
-  only: Text?,  // show just these: all, failing, or IDs and ranges such as 10,20-29
+  only: List<Text>,  // show just these: all, failing, or IDs and ranges such as 10,20-29
   trim: Bool,  // leave out of the picture any device with no shown strand or failing need
 }
 
@@ -37,13 +37,15 @@ fn read_input(file: Path?, out: Path?) -> List<u8> {
   io.reader_or_stdin(file).read_all()
 }
 
-fn hidden_networks(lab: Lab, only: Str) -> Set<Int> {
-  shown = if only == "failing" {
-    failing_networks(lab)
-  } else {
-    parse_networks(lab, only) catch mistake { fail Failure.bad_input("--only: {mistake.message}") }
-  }
+// A choice is what follows one `--only`.
+fn chosen_networks(lab: Lab, choice: Str) -> List<Int> {
+  if choice == "failing" { return failing_networks(lab) }
+  parse_networks(lab, choice) catch mistake { fail Failure.bad_input("--only: {mistake.message}") }
+}
 
+fn hidden_networks(lab: Lab, choices: [Text]) -> Set<Int> {
+  if choices.is_empty() { return Set() }
+  shown = choices.flat_map(choice => chosen_networks(lab, choice))
   Set.of(lab.shown_networks()).difference(Set.of(shown))
 }
 
@@ -55,7 +57,7 @@ fn run(options: Options) -> u8 {
     fail Failure.bad_lab("line {mistake.line_number}: {mistake.message}")
   }
 
-  hidden = hidden_networks(lab, options.only else "all")
+  hidden = hidden_networks(lab, options.only)
   report = Report(lab, hidden)
   output = if options.check {
     report.text(lab)
