@@ -224,6 +224,24 @@ test "failing can be one of several choices, and a network that's chosen twice c
   })
 }
 
+test "--check refuses a description with no needs, and writes nothing" with scenarios {
+  lab = each("", pxe_and_nas([10, 20, 30], "10,30"), "device a\ndevice b\nneed all a b\n")
+  rest = each("", " -o old.svg", " -o new.txt", " --only all", " --only failing", " --only 10")
+  with_tool(() => {
+    expect run_command("--check{rest}", input: lab)
+      == CommandResult { exit_code: 2, stderr: "strands: no needs to check\n" }
+    expect read_file("old.svg") == "old" and read_file("new.txt") is none
+  })
+}
+
+test "--check passes if there are needs and --only hides them all" with scenarios {
+  lab = pxe_and_nas([10, 20], "10") + "need 20 pxe nas\n"
+  with_tool(() => {
+    expect run_command("--check --only 10", input: lab)
+      == CommandResult { stdout: "needs met: 0 of 0\n" }
+  })
+}
+
 const bench = """
   title Bench 3
   network 10 management
