@@ -2,10 +2,10 @@
 import cli
 import io
 import system
-import ./lab { Lab }
+import ./lab { Lab, Need }
 import ./page
 import ./parse { parse, parse_networks }
-import ./report { Report, failing_networks }
+import ./report { Report, failing_networks, is_met }
 
 // Draws each virtual network in a lab as a colored strand along the cables, as SVG.
 data Options {
@@ -43,14 +43,41 @@ fn chosen_networks(lab: Lab, choice: Str) -> List<Int> {
   parse_networks(lab, choice) catch mistake { fail Failure.bad_input("--only: {mistake.message}") }
 }
 
+// Whether a check has to fail if this need does. With `failing`, that's true of every need.
+spec fn asks_for(lab: Lab, choices: [Text], need: Need) -> Bool {
+  any choice in choices {
+    choice == "failing" or (parse_networks(lab, choice) returns listed and listed.has(need.network))
+  }
+}
+
 fn hidden_networks(lab: Lab, choices: [Text]) -> Set<Int> {
   if choices.is_empty() { return Set() }
-  shown = choices.flat_map(choice => chosen_networks(lab, choice))
-  Set.of(lab.shown_networks()).difference(Set.of(shown))
+
+  var shown = Set<Int>()
+  for done, choice in choices {
+    invariant every need in lab.needs {
+      if asks_for(lab, choices[..done], need) { shown.has(need.network) or is_met(lab, need) }
+    }
+
+    shown.extend(chosen_networks(lab, choice))
+  }
+
+  Set.of(lab.shown_networks()).difference(shown)
 }
 
 // Returns the exit code.
 fn run(options: Options) -> u8 {
+  // A check never passes with nothing to check, or while a need that was asked for fails.
+  claim if succeeds and options.check and result == 0 {
+    last parse(_) returned described
+      and not described.needs.is_empty()
+      and every need in described.needs {
+        if options.only.is_empty() or asks_for(described, options.only, need) {
+          is_met(described, need)
+        }
+      }
+  }
+
   out = options.out?.path()
   source = read_input(options.file?.path(), out) catch io.Error(e) { fail Failure.bad_input("{e}") }
   lab = parse(source) catch mistake {

@@ -9,7 +9,7 @@ pub data Unmet { need: Need, fix: Fix? }
 
 pub data Report { need_count: Size, unmet: List<Unmet> }
 
-spec fn is_met(lab: Lab, need: Need) -> Bool {
+pub spec fn is_met(lab: Lab, need: Need) -> Bool {
   can_travel(lab, need.network, lab.cables.size, need.from, need.to)
 }
 
@@ -35,6 +35,8 @@ pub fn Report.new(lab: Lab, hidden: Set<Int> = Set()) -> Report {
 }
 
 pub fn failing_networks(lab: Lab) -> List<Int> {
+  claim every need in lab.needs { is_met(lab, need) or result.has(need.network) }
+
   Set.of(failing_needs(lab, lab.needs).map(need => need.network)).keys()
 }
 
