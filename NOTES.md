@@ -25,6 +25,8 @@
 12. `--trim` never changes the report, the exit code or a network's color, and no device is left out
     without it.
 13. The devices drawn and the number left out add up to the lab's devices.
+14. `--check` exits with 0 only if the description has a need, and every need of every chosen network
+    is met.
 
 With `--only`, rules 1, 2 and 4 are about the networks that are shown. `--trim` is no exception to any rule.
 
@@ -39,8 +41,8 @@ With `--only`, rules 1, 2 and 4 are about the networks that are shown. `--trim` 
 - Needs go by line, then by the order in which networks are declared, then by devices as written. A
   repeated need, either way round, counts once, as first written.
 - Among fixes that tie, the one whose first port was declared earliest wins, then its second, and so on.
-- A lab has needs if its description does. If `--only` hides them all, the count is 0 of 0, `--check`
-  exits with 0, and the breaks are still gray.
+- A lab has needs if their count, with every network shown, isn't 0. So `need all a b` gives none if no
+  network is declared. If `--only` hides them all, the breaks are still gray.
 - A port's label lists every ID that a fix would allow there, however many. Its red breaks and its
   gray ones get a warning each, as in "blocks 105; allow 105; also blocks 18 networks".
 - A count of several islands is red in the legend, whether or not a need fails.
@@ -50,7 +52,8 @@ With `--only`, rules 1, 2 and 4 are about the networks that are shown. `--trim` 
   Every other port and cable stays, and what remains is laid out as if it were the whole lab.
 - The number of devices left out comes after the report and the number of hidden networks, and only if
   there are some.
-- The list after `--only` is checked against the description, so a mistake there is reported first.
+- A mistake in the description is reported first, then a `--check` with no needs, and then the first
+  `--only` that has a mistake. So an empty description gives "no needs" even with `--only 10`.
 - The report shows a control character in a name as U+FFFD, so that it can't act on a terminal.
 - The legend's entries run down each column and then across. The columns are equally wide, as short as
   they can be, and together no wider than the drawing of the devices and cables.

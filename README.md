@@ -10,9 +10,9 @@ the devices, orders the strands to limit crossings, and shows exactly where a ne
     out/strands --only failing examples/lab.txt -o lab.svg
     out/strands --only failing --trim examples/lab.txt -o lab.svg
 
-It exits with 1 for a mistake in the lab's description, with 2 for a wrong option or a file that
-can't be read, and with 3 if the output can't be saved. A broken network isn't an error, and
-a failing need is only one for `--check`, which then exits with 4.
+It exits with 1 for a mistake in the lab's description, with 2 for a wrong option, a file that
+can't be read or a `--check` with no needs, and with 3 if the output can't be saved. A broken network
+isn't an error, and a failing need is only one for `--check`, which then exits with 4.
 
 ## Describing a lab
 
@@ -50,6 +50,11 @@ that network's islands. A repeated need counts once, either way round.
 A need's fix is the fewest ports that would also have to allow the network, in the order passed from
 the first device to the second. Ties go to the ports that were declared earliest. Each fix is worked
 out alone, on the lab as described, so making one may shorten another.
+
+If the description has no needs, `--check` says so on standard error, prints and saves nothing, and exits
+with 2. If it has some and `--only` hides them all, the count is 0 of 0 and the exit code is 0.
+**A description that's cut short after some of its needs can't be told from a whole one,** so have your
+job check that writing it succeeded.
 
 **A need may be met, or a fix may pass, through any device, even a host,** since every device is taken to
 join its ports as a switch would. Before you rely on either, check that the devices on its way really
@@ -100,6 +105,8 @@ Proved, for every lab that gets drawn or checked:
   others. No two of them change places between its ends.
 - The report counts every need of the shown networks. It lists, in order, exactly those whose network
   can't travel between their devices.
+- A check only passes if the description has a need, and every need of each chosen network is met,
+  however many `--only` there are. Reading the list after each `--only` is only tested.
 - Allowing the network at a fix's ports meets the need, and no fewer ports would. A need has no fix only
   if no choice of ports would meet it. Both hold for the whole lab, whatever is hidden.
 - Hiding networks takes them off every port, and changes no shown network's breaks or islands.
@@ -110,15 +117,16 @@ Proved, for every lab that gets drawn or checked:
 The proofs share these limits:
 - They take every device to join its ports as a switch would, so they don't show that traffic gets
   through a real host.
-- They cover each step's answer. Passing it on to the next step, as the options ask, is only tested. So
-  are coordinates, wording and SVG.
+- They cover each step's answer. Apart from when a check may pass, handing that on to the next step, as
+  the options ask, is only tested. So are coordinates, wording and SVG.
 - They don't show that a run finishes.
 
 Only tested:
 - That a description means what it says, that a valid one is accepted, and that a mistake is reported
   with its line. That includes the needs' order and repeats, and which networks `--only` chooses.
 - The order of a fix's ports, and which fix wins a tie, against every path in small random labs.
-- The report's wording and exit code, and that the picture has the same lines.
+- The report's wording, that a check passes whenever it should, the other exit codes, and that the
+  picture has the report's lines.
 - The picture. The scripts in test/, which need Python 3.9, follow the lines of 530 small random labs,
   some with needs or with one or more `--only`, and of four with 18 or 20 devices and 26 networks. They check:
   - the strands, the breaks, each port's warning, and each legend entry's count, devices and ports,

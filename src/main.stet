@@ -84,6 +84,8 @@ fn run(options: Options) -> u8 {
     fail Failure.bad_lab("line {mistake.line_number}: {mistake.message}")
   }
 
+  if options.check and lab.needs.is_empty() { fail Failure.bad_input("no needs to check") }
+
   hidden = hidden_networks(lab, options.only)
   report = Report(lab, hidden)
   output = if options.check {

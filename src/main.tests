@@ -33,8 +33,16 @@ const office = """
 
   """
 
+const met_lab = office + "need 10 nas pxe"
+
 fn with_tool(scene: fn()) {
-  files = [("lab.txt", split_lab), ("typo.txt", "device a\nport 1 10"), ("old.svg", "old")]
+  files = [
+    ("lab.txt", split_lab),
+    ("met.txt", met_lab),
+    ("typo.txt", "device a\nport 1 10"),
+    ("old.svg", "old"),
+  ]
+
   scenarios.run(main, autostart: false, files: files.map(x => (x.0, x.1.bytes)), scene)
 }
 
@@ -119,18 +127,17 @@ test "--check lists the needs that fail, in order, and exits with 4" with scenar
 }
 
 test "the report is saved whole or not at all" with scenarios {
-  with_tool(() => check_all_or_nothing("lab.txt --check -o old.svg"))
+  with_tool(() => check_all_or_nothing("met.txt --check -o old.svg"))
 }
 
 test "only a check of a failing need exits with 4" with scenarios {
   failing = office + "need 20 nas pxe"
   with_tool(() => {
-    expect run_command("--check", input: office + "need 10 nas pxe")
-      == CommandResult { stdout: "needs met: 1 of 1\n" }
-    expect run_command("--check lab.txt") == CommandResult { stdout: "needs met: 0 of 0\n" }
+    expect run_command("--check met.txt") == CommandResult { stdout: "needs met: 1 of 1\n" }
+    expect run_command("--check lab.txt").exit_code == 2
     expect run_command("", input: failing).exit_code == 0
     expect run_command("--check typo.txt").exit_code == 1
-    expect run_command("--check lab.txt -o lab.txt").exit_code == 2
+    expect run_command("--check met.txt -o met.txt").exit_code == 2
     expect run_command("--check -o x/y.txt", input: failing).exit_code == 3
   })
 }
@@ -184,7 +191,7 @@ test "a bad list after --only is a wrong option, and nothing is written" with sc
   // No other choice makes up for it, even one that shows every network.
   (earlier, later) = each(("", ""), ("--only all ", ""), ("", " --only all"))
   with_tool(() => {
-    expect run_command("{earlier}--only {only}{later}{rest}", input: office)
+    expect run_command("{earlier}--only {only}{later}{rest}", input: met_lab)
       == CommandResult { exit_code: 2, stderr: "strands: --only: {message}\n" }
     expect read_file("old.svg") == "old"
   })

@@ -184,7 +184,8 @@ def check_no_shared_lines(picture):
 
 def check_report(picture, lab, report, options):
     text = "".join(f"{line}\n" for line in report.lines + [report.count])
-    assert run(lab.describe(), "--check", *options) == (4 if report.lines else 0, text)
+    expected = (4 if report.lines else 0, text) if lab.needs else (2, "")
+    assert run(lab.describe(), "--check", *options) == expected
 
     top_figure = picture.root.find("{*}g")
     drawn = [report.count] + report.lines if lab.needs else []
