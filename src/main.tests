@@ -249,6 +249,27 @@ test "--check passes if there are needs and --only hides them all" with scenario
   })
 }
 
+test "a network line that lists several IDs is a mistake" with scenarios {
+  lab = """
+    title Bench 3
+    network 10 20 30  # the three test networks
+    device a
+      port 1 10-30
+    device b
+      port 1 10
+    cable a:1 b:1
+    need 10-30 a b
+
+    """
+
+  message = "`20 30` looks like more networks, but each network takes a line of its own"
+  options = each("--check", "")
+  with_tool(() => {
+    expect run_command(options, input: lab)
+      == CommandResult { exit_code: 1, stderr: "strands: line 2: {message}\n" }
+  })
+}
+
 const bench = """
   title Bench 3
   network 10 management
