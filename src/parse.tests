@@ -158,3 +158,59 @@ test "no name that shares a line of the picture can change that line's direction
   // A title or a label stands alone, and a right-to-left name needs no mark.
   expect parse("title {name}\nnetwork 1 {name}\ndevice מתג # {name}").devices == ["מתג"]
 }
+
+// The ID or the range is followed by one of the separators.
+data ListItem { low: u16, span: u8?, separator: Separator }
+
+table Separator | text: Str {
+  comma         | ","
+  space         | " "
+  both          | " , "
+  tab           | "\t"
+  no_break      | "\u{a0}"
+}
+
+test "no list that a port reads as networks is taken for a label" (
+  first: ListItem,
+  rest: List<ListItem>,
+  has_comment: Bool,
+) {
+  var list = "", ids = Set<Int>()
+  for item in [first] + rest {
+    ids.add(item.low)
+    list.add(
+      if item.span is some(span) { "{item.low}-{Int(item.low) + span}" } else { "{item.low}" }
+    )
+    list.add(item.separator.text)
+  }
+
+  if has_comment { list.add(" # the test networks") }
+  networks = ids.map(id => "network {id}\n").join("")
+  expect parse("{networks}device a\nport 1 {list}").ports[0].allowed.size == ids.size
+  expect parse("title t\nnetwork 70000 {list}") fails Mistake { line_number: 2, .. }
+}
+
+test "a label is refused only if it has a digit, and nothing but digits, commas, hyphens and spaces" {
+  // The last two are a digit and a dash, but not the ones that a list is written with.
+  pieces = ["", "0", "9", ",", "-", " ", "a", ".", "/", ":", "\u{663}", "\u{2013}"]
+  for a in pieces {
+    for b in pieces {
+      for c in pieces {
+        label = "{a}{b}{c}"
+        is_list = [a, b, c].any(piece => piece is "0" | "9")
+          and [a, b, c].all(piece => piece is "" | "0" | "9" | "," | "-" | " ")
+        if is_list {
+          expect parse("network 1 {label}") fails Mistake { line_number: 1, .. }
+        } else {
+          expect parse("network 1 {label}").networks[0].label == label.trim()
+        }
+      }
+    }
+  }
+}
+
+test "a label may have numbers among other things, and a title may be just numbers" {
+  lab = parse("title 10 20 30\nnetwork 10 rack 20\nnetwork 20 192.168.20.0/24")
+  expect lab.title == "10 20 30"
+  expect lab.networks.map(network => network.label) == ["rack 20", "192.168.20.0/24"]
+}
