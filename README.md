@@ -35,6 +35,10 @@ declared networks within it. A port belongs to the device above it, and other li
 order. Names have no spaces, and a device's has no colon. Cables may run in parallel, form loops, or
 join two ports of one device.
 
+Each network takes a line of its own, so `network 10 20 30` is a mistake. So is any label that has a digit
+from 0 to 9, and nothing but such digits, commas, hyphens and spaces. `rack 20` and `192.168.20.0/24` are
+good labels.
+
 A need's networks are one word: `all`, or IDs and ranges. On each of them, its first device must reach
 each of the others. Each network and pair of devices is one need, which is met when both are in one of
 that network's islands. A repeated need counts once, either way round.

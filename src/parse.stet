@@ -102,8 +102,21 @@ fn parse_id(line: Line, word: Str) -> Int {
 fn Reader.add_network(edit self, line: Line) {
   id = parse_id(line, line.words.first() else fail line.misuse())
   if @networks.has(id) { fail line.mistake("network {id} is declared twice") }
+  label = line.words[1..].join(" ")
+  if looks_like_networks(label) {
+    fail line.mistake(
+      "`{label}` looks like more networks, but each network takes a line of its own"
+    )
+  }
+
   @networks[id] = @lab.networks.size
-  @lab.networks.push(Network { id, label: line.words[1..].join(" ") })
+  @lab.networks.push(Network { id, label })
+}
+
+// Whoever writes `network 10 20 30` means three networks, as on a port, and not one with a label.
+fn looks_like_networks(label: Str) -> Bool {
+  label.bytes.any(byte => byte.is_digit())
+    and label.bytes.all(byte => byte is '0'..='9' | ',' | '-' | ' ')
 }
 
 // The picture puts other words after a name, and one of these marks would reorder them.
