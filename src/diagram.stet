@@ -8,6 +8,7 @@ import ./lab { Break, Cable, Lab }
 import ./layout { Layout, Plan }
 import ./ordering
 import ./placement
+import ./stacking
 import ./style { Figure, Font }
 import ./walls { Side }
 
@@ -41,7 +42,7 @@ pub fn draw(lab: Lab, emphasis: Emphasis) -> Figure {
 
   plan = Plan { lab, placement: places, walls: device_walls, interiors, label_widths }
   scene = Scene { plan, harness, emphasis, layout: layout.lay_out(plan), tag_width }
-  cables = lab.cables.map(cable => scene.cable(cable))
+  cables = stacking.bottom_to_top(lab).map(cable => scene.cable(cable))
   devices = List.filled_by(lab.devices.size, device => scene.device(device))
   ports = List.filled_by(lab.ports.size, port => scene.port(port, labels[port]))
   Figure {

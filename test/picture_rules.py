@@ -78,6 +78,16 @@ def check_cable(picture, report, ports, a, b):
         assert all(distance(point, other) > STRAND_WIDTH for point in one)
 
 
+def check_stacking(picture, ports, cables):
+    """Whichever cable is painted later lies on top, wherever two cross."""
+    for lower, upper in itertools.combinations(picture.cables, 2):
+        below, above = (len(ports[a] | ports[b]) for a, b in (lower, upper))
+        if below == above:
+            assert cables.index(lower) < cables.index(upper), "in a tie, the later cable is on top"
+        else:
+            assert below == 0 or 0 < above < below, f"a cable with {above} strands lies on one with {below}"
+
+
 def check_device(picture, ports, device):
     strands = {network: strokes for network, _, strokes in picture.strands(picture.devices[device])}
     left, top, right, bottom = bounds(picture.all(picture.devices[device], "box")[0])
@@ -264,6 +274,7 @@ def check_picture(picture, lab, ids, options):
     assert not any(overlap(a, b) for a, b in itertools.combinations(picture.boxes, 2))
     for a, b in cables:
         check_cable(picture, report, ports, a, b)
+    check_stacking(picture, ports, cables)
     for device in picture.devices:
         check_device(picture, ports, device)
     peers = dict(cables) | {b: a for a, b in cables}

@@ -1,0 +1,23 @@
+// Decides which cable lies on top where two cross.
+import ./lab { Cable, Lab }
+
+// Broken strands count too.
+fn strand_count(lab: Lab, cable: Cable) -> Int { lab.networks_between(cable.from, cable.to).size }
+
+// Returns the cables in the order in which they're painted.
+pub fn bottom_to_top(lab: Lab) -> List<Cable> {
+  proved require lab.has_sound_cabling()
+  claim is_permutation(result, lab.cables)
+
+  // No strand is covered by an empty cable, or by one with more strands.
+  claim every at, lower in result {
+    every upper in result[at + 1..] {
+      strand_count(lab, lower) == 0 or 0 < strand_count(lab, upper) <= strand_count(lab, lower)
+    }
+  }
+
+  // In a tie, the cable that was declared later is on top.
+  claim keeps_ties(result, lab.cables, (a, b) => strand_count(lab, a) < strand_count(lab, b))
+
+  lab.cables
+}
