@@ -27,8 +27,9 @@
 13. The devices drawn and the number left out add up to the lab's devices.
 14. `--check` exits with 0 only if the description has a need, and every need of every chosen network
     is met.
+15. No strand is covered by an empty cable, or by one with more strands.
 
-With `--only`, rules 1, 2 and 4 are about the networks that are shown. `--trim` is no exception to any rule.
+With `--only`, rules 1, 2, 4 and 15 are about the networks that are shown. `--trim` is no exception to any rule.
 
 ## Other rules
 - A network's islands are made of every device that has a port that allows it, cabled or not. So a

@@ -90,6 +90,9 @@ what they would without `--trim`, and it has no effect on `--check`.
 - A port is a stack of tags, one for each network that it allows.
 - A solid strand crosses its cable. A dashed one leaves the port that allows it, and stops at a
   cross in front of the port that doesn't.
+- Where two cables cross, the one with fewer strands lies on top, except that a cable with no strand lies
+  beneath any that has one. The strands that are shown count, broken ones too. In a tie, the cable that
+  was declared later is on top.
 - Each port in a fix is labeled in red with "allow" and the networks' IDs. A break is red if a fix
   names its blocking port for that network, and otherwise gray. With no needs, every break is red.
 - Inside a device, each network's ports are joined. A dot is a fork, and lines that meet with no dot
@@ -107,6 +110,8 @@ Proved, for every lab that gets drawn or checked:
   between them.
 - However strands are reordered, a cable has one for each network that either port allows, and no
   others. No two of them change places between its ends.
+- In the order of painting, each cable comes once, and no cable that has a strand comes before an empty
+  one or one with more strands. Cables that tie stay in the order in which they were declared.
 - The report counts every need of the shown networks. It lists, in order, exactly those whose network
   can't travel between their devices.
 - A check only passes if the description has a need, and every need of each chosen network is met,
@@ -139,6 +144,7 @@ Only tested:
   - that hidden networks take no room, and the others keep their colors;
   - with `--trim`, in 200 more labs, which devices, ports and cables are drawn, the number left out,
     that no break, warning or color changes, and that nothing that's left out takes room;
+  - which cable is painted over which;
   - that the legend's entries are in order and don't overlap;
   - that no strands cross within a cable, no cable runs through a device and no lines coincide;
   - that strands stay in their cable's sheath, no sheath, device or socket is painted over what it

@@ -2,7 +2,7 @@ import ./lab { Need }
 import ./report { Report }
 import ./sample_labs { Parts, lab_of }
 
-// Returns the markup of each cable, in the lab's order.
+// Returns the markup of each cable, from the bottom to the top.
 fn drawn_cables(lab: Lab) -> List<Text> {
   svg = draw(lab, Emphasis(lab, Report(lab))).markup.into_text()
   svg.split_text("<g class=\"cable\">").list()[1..].map(rest => "{rest.cut_text("</g>").0}")
@@ -14,7 +14,7 @@ test "a cable shows a whole strand where both ends agree, and a break where they
   lab = lab_of(parts)
   drawn = drawn_cables(lab)
   expect drawn.size == lab.cables.size
-  for index, cable in lab.cables {
+  for index, cable in stacking.bottom_to_top(lab) {
     (from, to) = (lab.ports[cable.from].allowed, lab.ports[cable.to].allowed)
     expect drawn[index].count("class=\"cross\"") == from.union(to).size - from.intersection(to).size
     for network in 0..lab.networks.size {

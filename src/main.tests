@@ -341,7 +341,7 @@ test "--trim keeps a break, an empty cable between drawn devices, and a port wit
     expect texts(svg, "port")
       == ["switch:1", "switch:2", "switch:3", "switch:5", "pxe:eth0", "nas:eth0", "nas:ipmi"]
     expect texts(svg, "cable")
-      == ["switch:1 to pxe:eth0", "switch:2 to nas:eth0", "switch:3 to nas:ipmi"]
+      == ["switch:3 to nas:ipmi", "switch:1 to pxe:eth0", "switch:2 to nas:eth0"]
     expect svg.contains(">2<tspan class=\"alert\"> blocks 20; allow 20<")
     expect texts(svg, "name left-out-count") == ["1 device left out"]
   })

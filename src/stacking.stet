@@ -19,5 +19,9 @@ pub fn bottom_to_top(lab: Lab) -> List<Cable> {
   // In a tie, the cable that was declared later is on top.
   claim keeps_ties(result, lab.cables, (a, b) => strand_count(lab, a) < strand_count(lab, b))
 
-  lab.cables
+  // The empty cables go first, and then the others from the widest to the thinnest.
+  lab.cables.sorted_by(cable => {
+    count = strand_count(lab, cable)
+    (count > 0, -count)
+  })
 }

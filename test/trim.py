@@ -33,5 +33,6 @@ for seed in range(int(os.environ.get("LAB_COUNT", 200))):
     # What remains lies just as it would in a lab that had nothing else. Needs would add warnings.
     if not lab.needs:
         ports = {port: set(tags) for port, tags in picture.tags.items()}
-        alone = draw(Lab(list(picture.legend), ports, list(picture.cables), {}).describe())
+        cables = [cable for cable in lab.cables if cable in picture.cables]
+        alone = draw(Lab(list(picture.legend), ports, cables, {}).describe())
         assert (picture.boxes, picture.sockets, picture.tags) == (alone.boxes, alone.sockets, alone.tags)
