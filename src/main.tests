@@ -408,3 +408,48 @@ test "--trim still checks the devices that it would leave out" with scenarios {
     expect read_file("out.svg") is none
   })
 }
+
+test "a title and a label keep a number that's written with a number sign" with scenarios {
+  lab = """
+    title Rack #3 # by the window
+    network 10 customer #1
+    network 20 #2 #old
+    network 30 storage # 4 disks
+    device switch
+      port 1 all
+    device server
+      port eth0 all
+    cable switch:1 server:eth0
+
+    """
+
+  with_tool(() => {
+    svg = saved_picture("", lab)
+    expect texts(svg, "title") == ["Rack #3"]
+    expect texts(svg, "name")
+      == ["customer #1", "1 island", "#2", "1 island", "storage", "1 island"]
+  })
+}
+
+test "a number sign and a digit begin a comment anywhere else" with scenarios {
+  lab = """
+    #1 bench, by the window
+    network 10 rack 20
+    network 20 192.168.20.0/24
+    network 30 40 #50
+    network 60 #70
+    device pxe
+      port eth0 all
+    device nas #2
+      port eth0 10,30,60 #20
+    cable pxe:eth0 nas:eth0
+    need all pxe nas #3
+    #need 10 pxe spare
+
+    """
+
+  stdout = "20 pxe to nas: allow at nas:eth0\nneeds met: 3 of 4\n"
+  with_tool(() => {
+    expect run_command("--check", input: lab) == CommandResult { exit_code: 4, stdout }
+  })
+}
