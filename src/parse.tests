@@ -214,3 +214,50 @@ test "a label may have numbers among other things, and a title may be just numbe
   expect lab.title == "10 20 30"
   expect lab.networks.map(network => network.label) == ["rack 20", "192.168.20.0/24"]
 }
+
+table TextWord | text: Str {
+  plain        | "rack"
+  lowest       | "#0"
+  highest      | "#9"
+  with_letters | "#42b,"
+  sign_inside  | "C#"
+}
+
+table CommentStart | text: Str {
+  alone            | "#"
+  with_word        | "#old"
+  doubled          | "##3"
+  before_zero      | "#/"
+  after_nine       | "#:"
+  other_digit      | "#\u{663}"
+}
+
+fn spell(words: [TextWord]) -> Text { words.map(word => word.text).join(" ") }
+
+test "a title and a label keep every word before their comment, and none after" (
+  first: TextWord,
+  rest: List<TextWord>,
+  start: CommentStart?,
+  remark: List<TextWord>,
+) {
+  text = spell([first] + rest)
+  comment = if start is some(found) { "{found.text} {spell(remark)}" } else { "" }
+  lab = parse("title {text} {comment}\nnetwork 1 {text} {comment}\nnetwork 2 {comment}")
+  expect lab.title == text
+  expect lab.networks.map(network => network.label) == [text, ""]
+}
+
+test "outside a title or a label, any word that starts with a number sign begins a comment" {
+  start = each(CommentStart.all.map(found => found.text) + ["#0", "#9"])
+  lines: List<Text> = [
+    "", "device a", "port 1 all", "device b", "port 1 10", "cable a:1 b:1", "need 10 a b",
+  ]
+  commented = lines.map(line => "{line} {start} rack #3")
+  expect parse("network 10\n{commented.join("\n")}") == parse("network 10\n{lines.join("\n")}")
+
+  // A network's ID isn't part of its label.
+  expect parse("network {start} rack") fails Mistake {
+    line_number: 1,
+    message: "expected `network ID [LABEL]`",
+  }
+}
