@@ -69,6 +69,7 @@ With `--only`, rules 1, 2, 4 and 15 are about the networks that are shown. `--tr
   the tags tell networks apart.
 - Naming a network that isn't declared is a mistake, and so is a range that holds no declared network.
   Only one mistake is reported on each run.
+- A network's ID isn't part of its label, so in `network #3` the `#3` is a comment and the ID is missing.
 - Lines end with LF or CR LF. Any other line ending between two words is a mistake.
 - A device's or a port's name can't contain an invisible mark that changes the direction of text.
 - An empty description is an empty lab, and is drawn as one.

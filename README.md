@@ -39,6 +39,10 @@ Each network takes a line of its own, so `network 10 20 30` is a mistake. So is 
 from 0 to 9, and nothing but such digits, commas, hyphens and spaces. `rack 20` and `192.168.20.0/24` are
 good labels.
 
+A word that starts with `#` begins a comment, which runs to the end of its line. But in a title or a label,
+a word that starts with `#` and then a digit from 0 to 9 is part of the text. At the start of a line, or on any
+other kind of line, `#3` begins a comment. So `title Rack #3 # by the window` gives the title "Rack #3".
+
 A need's networks are one word: `all`, or IDs and ranges. On each of them, its first device must reach
 each of the others. Each network and pair of devices is one need, which is met when both are in one of
 that network's islands. A repeated need counts once, either way round.
@@ -132,7 +136,8 @@ The proofs share these limits:
 
 Only tested:
 - That a description means what it says, that a valid one is accepted, and that a mistake is reported
-  with its line. That includes the needs' order and repeats, and which networks `--only` chooses.
+  with its line. That includes the needs' order and repeats, where a comment begins, which labels are
+  refused, and which networks `--only` chooses.
 - The order of a fix's ports, and which fix wins a tie, against every path in small random labs.
 - The report's wording, that a check passes whenever it should, the other exit codes, and that the
   picture has the report's lines.

@@ -62,7 +62,7 @@ pub fn parse(source: [u8]) -> Lab {
   reader.lab
 }
 
-// Leaves out blank lines and comments. A comment starts at a word that begins with #.
+// Leaves out blank lines and comments.
 fn split_lines(source: [u8]) -> List<Line> {
   var lines = List<Line>(), number = 0
   for bytes in (source.strip_prefix("\u{feff}") else source).split('\n') {
@@ -72,18 +72,32 @@ fn split_lines(source: [u8]) -> List<Line> {
       fail Mistake { line_number: number, message: "a line has to end with LF or CR LF" }
     }
 
-    all_words = unicode.words(text)
-    words = all_words[..all_words.find_where(word => word.starts_with("#")) else all_words.size]
+    words = unicode.words(text)
     first = words.first() else continue
+    if first.starts_with("#") { continue }
     keyword = Keyword.from_name(first) else fail Mistake {
       line_number: number,
       message: "expected title, network, device, port, cable or need, but found `{first}`",
     }
 
-    lines.push(Line { number, keyword, words: words[1..].map(word => "{word}") })
+    lines.push(Line { number, keyword, words: words_before_comment(keyword, words[1..]) })
   }
 
   lines
+}
+
+// A comment starts at a word that begins with #, except that a title or a label may have one
+// like #3.
+fn words_before_comment(keyword: Keyword, words: [Str]) -> List<Text> {
+  var kept = List<Text>()
+  for at, word in words {
+    is_title_or_label = keyword is :title or (keyword is :network and at > 0)
+    is_number = word.bytes is ['#', '0'..='9', ..]
+    if word.starts_with("#") and not (is_title_or_label and is_number) { break }
+    kept.push(word)
+  }
+
+  kept
 }
 
 // An editor may show a new line after one of these, which a comment or a label would swallow.

@@ -1,5 +1,5 @@
 const sample = """
-  title Bench  #2 is left out
+  title Bench  #2  # This is left out.
   cable a:1 b:Gi1/0:2  # This comes before its ports.
   device a
     port 1 10, 25-4094
@@ -13,7 +13,7 @@ const sample = """
 
 test "reads every kind of line, in any order" {
   expect parse(sample) == Lab {
-    title: "Bench",
+    title: "Bench #2",
     networks: [Network { id: 10, label: "lights out" }, Network { id: 30 }, Network { id: 20 }],
     devices: ["a", "b"],
     ports: [
