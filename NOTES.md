@@ -1,10 +1,7 @@
 # Notes
 
 ## Open questions about the spec
-- Which devices are idle, when one has no port that allows a shown network, but is part of the trouble?
-  The ticket for `--trim` has no such case. One that blocks a shown network has to be drawn, by rule 2.
-  Today `--trim` also draws one that a line of the report names, as a failing need's device or in its
-  fix, so that no "allow" label is lost. Should those be left out?
+None.
 
 ## Rules that must always hold
 1. A strand crosses a cable exactly when both ports allow its network.

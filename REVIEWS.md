@@ -75,3 +75,9 @@ None of these breaks a stated rule, but each could hurt a user. I saw each one.
 11. **A title or a label silently ends at a word that starts with `#`.** `title Rack #3` is drawn as
     "Rack", and `network 10 customer #1` and `network 20 customer #2` are both labeled "customer".
     README.md shows comments only by example. Should a comment need a space after its `#`?
+
+## The owner's answers, 2027-01-08
+- Questions 2, 3, 9, 10 and 11 describe faults, and README.md gives the rules that mend them. For 9, a label
+  made only of numbers is refused, but a range still means the declared networks within it.
+- What questions 1 and 4 to 8 describe stays as it is.
+- `--trim` goes on drawing a device that only the report names.
