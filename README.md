@@ -116,6 +116,7 @@ Proved, for every lab that gets drawn or checked:
   others. No two of them change places between its ends.
 - In the order of painting, each cable comes once, and no cable that has a strand comes before an empty
   one or one with more strands. Cables that tie stay in the order in which they were declared.
+  Counting each cable's strands for this is only tested.
 - The report counts every need of the shown networks. It lists, in order, exactly those whose network
   can't travel between their devices.
 - A check only passes if the description has a need, and every need of each chosen network is met,

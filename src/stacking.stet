@@ -1,8 +1,10 @@
 // Decides which cable lies on top where two cross.
 import ./lab { Cable, Lab }
 
-// Broken strands count too.
-fn strand_count(lab: Lab, cable: Cable) -> Int { lab.networks_between(cable.from, cable.to).size }
+// A cable has a strand, whole or broken, for each network that either of its ports allows.
+fn strand_count(lab: Lab, cable: Cable) -> Int {
+  lab.ports[cable.from].allowed.union(lab.ports[cable.to].allowed).size
+}
 
 // Returns the cables in the order in which they're painted.
 pub fn bottom_to_top(lab: Lab) -> List<Cable> {
