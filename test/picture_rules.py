@@ -194,7 +194,7 @@ def check_no_shared_lines(picture):
 
 def check_report(picture, lab, report, options):
     text = "".join(f"{line}\n" for line in report.lines + [report.count])
-    expected = (4 if report.lines else 0, text) if lab.needs else (2, "")
+    expected = (4 if report.lines else 0, text, "") if lab.needs else (2, "", "strands: no needs to check\n")
     assert run(lab.describe(), "--check", *options) == expected
 
     top_figure = picture.root.find("{*}g")
@@ -217,14 +217,14 @@ def check_key(picture, report):
 
 
 def run(description, *options):
-    """Returns the exit code and the output."""
-    done = subprocess.run([os.environ["PROGRAM"], *options], input=description.encode(), stdout=subprocess.PIPE)
-    return done.returncode, done.stdout.decode()
+    """Returns the exit code, the output and the errors."""
+    done = subprocess.run([os.environ["PROGRAM"], *options], input=description.encode(), capture_output=True)
+    return done.returncode, done.stdout.decode(), done.stderr.decode()
 
 
 def draw(description, *options):
-    exit_code, svg = run(description, *options)
-    assert exit_code == 0
+    exit_code, svg, errors = run(description, *options)
+    assert (exit_code, errors) == (0, ""), errors
     return Picture(svg)
 
 

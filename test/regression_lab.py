@@ -30,7 +30,7 @@ for rack in range(1, 5):
 lab.needs += [(network, "pxe", f"dut{n}") for network in (10, 20) for n in UNITS]
 lab.needs += [(side + n, "generator", f"dut{n}") for n in UNITS for side in (100, 200)]
 
-assert run(lab.describe(), "--check") == (4, "105 generator to dut5: allow at tor2:up1\nneeds met: 47 of 48\n")
+assert run(lab.describe(), "--check") == (4, "105 generator to dut5: allow at tor2:up1\nneeds met: 47 of 48\n", "")
 picture = check(lab)
 colors = [color for cable in picture.cables.values() for color in cross_colors(picture, cable)]
 assert len(colors) == 173 and colors.count(True) == 1
