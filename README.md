@@ -56,8 +56,9 @@ that network's islands. A repeated need counts once, either way round.
     needs met: 11 of 14
 
 A need's fix is the fewest ports that would also have to allow the network, in the order passed from
-the first device to the second. Ties go to the ports that were declared earliest. Each fix is worked
-out alone, on the lab as described, so making one may shorten another.
+the first device to the second. Among fixes that tie, the one whose first port was declared earliest
+wins, then its second, and so on. Each fix is worked out alone, on the lab as described, so making one
+may shorten another.
 
 If the description has no needs, `--check` says so on standard error, prints and saves nothing, and exits
 with 2. If it has some and `--only` hides them all, the count is 0 of 0 and the exit code is 0.
