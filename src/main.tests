@@ -453,3 +453,126 @@ test "a number sign and a digit begin a comment anywhere else" with scenarios {
     expect run_command("--check", input: lab) == CommandResult { exit_code: 4, stdout }
   })
 }
+
+test "each fix is worked out alone, even if together they close a loop" with scenarios {
+  triangle = """
+    network 10
+    device a
+      port b none
+      port c none
+    device b
+      port a none
+      port c none
+    device c
+      port a none
+      port b none
+    cable a:b b:a
+    cable a:c c:a
+    cable b:c c:b
+    need 10 a b c
+    need 10 b c
+
+    """
+
+  stdout = """
+    10 a to b: allow at a:b, b:a
+    10 a to c: allow at a:c, c:a
+    10 b to c: allow at b:c, c:b
+    needs met: 0 of 3
+
+    """
+
+  with_tool(() => {
+    expect run_command("--check", input: triangle) == CommandResult { exit_code: 4, stdout }
+  })
+}
+
+test "a description may come from Windows, with tabs, and its lines in any order" with scenarios {
+  lines: List<Text> = [
+    "\u{feff}need 5-25 server switch",
+    "cable switch:Gi1/0:2 server:eth0",
+    "",
+    "device switch",
+    "\tport Gi1/0:2 10, 20 30",
+    "device server",
+    "\tport eth0 010,30",
+    "network 30",
+    "network 20 storage",
+    "network 10",
+    "",
+  ]
+
+  stdout = "20 server to switch: allow at server:eth0\nneeds met: 1 of 2\n"
+  with_tool(() => {
+    expect run_command("--check -", input: lines.join("\r\n"))
+      == CommandResult { exit_code: 4, stdout }
+  })
+}
+
+// Its only need is met, though network 20 breaks.
+const switch_and_server = """
+  network 10
+  network 20
+  device switch
+    port 1 all
+    port 2 none
+  device server
+    port eth0 10
+  cable switch:1 server:eth0
+  need 10 server switch
+
+  """
+
+test "a lab whose needs are met is still refused a bad --out or --only" with scenarios {
+  (arguments, exit_code, message) = each(
+    ("lab.txt -o ./lab.txt", u8(2), "--out would overwrite the lab's description"),
+    ("lab.txt -o missing/out.svg", u8(3), "\"missing/out.svg\": no such file or folder"),
+    (
+      "--check --only none",
+      u8(2),
+      "--only: expected `all`, or IDs and ranges such as 10,20-29, but found `none`",
+    ),
+  )
+
+  with_tool(() => {
+    write_file("lab.txt", switch_and_server)
+    expect run_command(arguments, input: switch_and_server)
+      == CommandResult { exit_code, stderr: "strands: {message}\n" }
+    expect read_file("lab.txt") == switch_and_server
+  })
+}
+
+test "--only failing doesn't choose a network for a break that nothing needs" with scenarios {
+  with_tool(() => {
+    expect run_command("--check --only failing", input: switch_and_server)
+      == CommandResult { stdout: "needs met: 0 of 0\n" }
+  })
+}
+
+const trimmed_picture: Str = embed "golden/trimmed.svg"
+
+test "a picture with every kind of figure is the same, byte for byte" with scenarios {
+  lab = """
+    title Bench 3
+    network 10 management
+    network 20 storage
+    network 30 spare
+    device laptop
+      port eth0 10
+    device switch
+      port 1 10
+      port 2 all
+    device server
+      port eth0 10
+      port eth1 20
+    cable laptop:eth0 switch:1
+    cable switch:2 server:eth0
+    need 10,20 server switch
+
+    """
+
+  with_tool(() => {
+    expect run_command("--only 20,30 --trim", input: lab)
+      == CommandResult { stdout: trimmed_picture }
+  })
+}
