@@ -1,10 +1,11 @@
-import ./lab { Need }
+import ./lab { Description, Need }
 import ./report { Report }
 import ./sample_labs { Parts, lab_of }
 
 // Returns the markup of each cable, from the bottom to the top.
 fn drawn_cables(lab: Lab) -> List<Text> {
-  svg = draw(lab, Emphasis(lab, Report(lab))).markup.into_text()
+  described = Description { lab }
+  svg = draw(lab, Emphasis(described, Report(described))).markup.into_text()
   svg.split_text("<g class=\"cable\">").list()[1..].map(rest => "{rest.cut_text("</g>").0}")
 }
 
@@ -26,9 +27,10 @@ test "a cable shows a whole strand where both ends agree, and a break where they
   }
 }
 
-fn label_in(lab: Lab, port: Int) -> Label {
+fn label_in(lab: Lab, port: Int, needs: List<Need> = []) -> Label {
+  described = Description { lab, needs }
   harness = Harness(lab, walls.arrange(lab, placement.place(lab)))
-  label_for(lab, harness, Emphasis(lab, Report(lab)), port)
+  label_for(lab, harness, Emphasis(described, Report(described)), port)
 }
 
 test "a port's label says what it blocks, or how many if that's too long" {
@@ -54,8 +56,8 @@ test "with needs, a label says in red what to allow, and in gray what else is bl
   )
 
   // Network 40 has a need in every case, which another pair of devices meets.
-  var lab = lab_of([:cable(0, bits, 1, 0), :trunk(2, 3, 0b1000)])
-  lab.needs.push(Need { network: 3, from: 2, to: 3 })
-  for network in reverse 0..needed { lab.needs.push(Need { network, from: 0, to: 1 }) }
-  expect label_in(lab, 1) == Label { name: "p1", warning, aside }
+  lab = lab_of([:cable(0, bits, 1, 0), :trunk(2, 3, 0b1000)])
+  var needs: List<Need> = [Need { network: 3, from: 2, to: 3 }]
+  for network in reverse 0..needed { needs.push(Need { network, from: 0, to: 1 }) }
+  expect label_in(lab, 1, needs) == Label { name: "p1", warning, aside }
 }

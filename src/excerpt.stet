@@ -19,7 +19,7 @@ spec fn keeps_port(whole: Lab, left_out: Set<Int>, port: Int) -> Bool {
   }
 }
 
-// The devices' cables go with them, and so do the ports at both ends of those. It has no needs.
+// The devices' cables go with them, and so do the ports at both ends of those.
 pub fn Excerpt.new(whole: Lab, left_out: Set<Int>) -> Excerpt {
   proved require whole.has_sound_cabling()
   spec devices_kept = range_list(0, whole.devices.size).filter(device => not left_out.has(device))
@@ -61,7 +61,6 @@ pub fn Excerpt.new(whole: Lab, left_out: Set<Int>) -> Excerpt {
   }
 
   lab = Lab {
-    title: whole.title,
     networks: whole.networks,
     hidden: whole.hidden,
     devices: devices.kept.map(device => whole.devices[device]),

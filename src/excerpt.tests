@@ -15,7 +15,7 @@ test "a device takes its cables with it, and the ports that they plugged into" {
       port 1 none
     cable gone:1 switch:1
     cable host:1 switch:2
-    """)
+    """).lab
 
   lab = parse("""
     network 10
@@ -25,7 +25,7 @@ test "a device takes its cables with it, and the ports that they plugged into" {
     device host
       port 1 none
     cable host:1 switch:2
-    """)
+    """).lab
 
   expect Excerpt(whole, Set.of([0])) == Excerpt { lab, ports: [3, 4, 5] }
 }

@@ -4,7 +4,7 @@ import ./sample_labs { DeviceNumber, Parts, lab_of, network_count }
 
 // Names the ports of the fix from the first device to the last.
 fn fix_across(source: Str) -> Text? {
-  lab = parse("network 1\n{source}")
+  lab = parse("network 1\n{source}").lab
   fix = try find_fixes(lab, 0, 0, :from_hub)[lab.devices.size - 1]
   fix.map(port => lab.port_name(port)).join(" ")
 }

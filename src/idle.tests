@@ -26,9 +26,10 @@ const chain = """
   """
 
 fn idle_with_only_10(source: Str) -> List<Text> {
-  lab = parse(source)
+  described = parse(source)
+  lab = described.lab
   hidden = Set.of([1])
-  idle_devices(lab.without(hidden), Report(lab, hidden)).map(device => lab.devices[device])
+  idle_devices(lab.without(hidden), Report(described, hidden)).map(device => lab.devices[device])
 }
 
 test "a device with no port that allows a shown network is idle" {

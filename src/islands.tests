@@ -19,16 +19,16 @@ const chain = """
   cable b:east c:west
   """
 
-expect islands(parse(chain), 0) == [[0, 1, 2]]
-expect islands(parse(chain), 1) == [[0, 1], [2]]
-expect islands(parse(chain), 2) == [[0], [2]]
-expect islands(parse(chain), 3).is_empty()
+expect islands(parse(chain).lab, 0) == [[0, 1, 2]]
+expect islands(parse(chain).lab, 1) == [[0, 1], [2]]
+expect islands(parse(chain).lab, 2) == [[0], [2]]
+expect islands(parse(chain).lab, 3).is_empty()
 
 test "a break doesn't split a network that has another way around" {
-  lab = parse(chain + "\nport back 20\ndevice d\nport 1 20\nport 2 20\ncable c:back d:1")
+  lab = parse(chain + "\nport back 20\ndevice d\nport 1 20\nport 2 20\ncable c:back d:1").lab
   expect islands(lab, 1) == [[0, 1], [2, 3]]
 
-  ring = parse(chain.replace("port open 30", "port open 20") + "\ncable a:open c:open")
+  ring = parse(chain.replace("port open 30", "port open 20") + "\ncable a:open c:open").lab
   expect ring.breaks(1).size == 1 and islands(ring, 1) == [[0, 1, 2]]
 }
 

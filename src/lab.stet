@@ -9,19 +9,20 @@ pub data Port { device: Size, name: Text, allowed: Set<Int> }
 // The two ports that a cable joins.
 pub data Cable { from: Size, to: Size }
 
-// The network has to reach from one device to the other.
-pub data Need { network: Int, from: Size, to: Size }
-
 // `hidden` is empty for a lab as described. See `without`.
 pub data Lab {
-  title: Text = "",
   networks: List<Network> = [],
   devices: List<Text> = [],
   ports: List<Port> = [],
   cables: List<Cable> = [],
-  needs: List<Need> = [],
   hidden: Set<Int> = Set(),
 }
+
+// The network has to reach from one device to the other.
+pub data Need { network: Int, from: Size, to: Size }
+
+// All that the user wrote: the whole lab, and what it has to do.
+pub data Description { title: Text = "", lab: Lab = Lab {}, needs: List<Need> = [] }
 
 pub spec fn Cable.joins(self, a: Int, b: Int) -> Bool {
   (@from == a and @to == b) or (@from == b and @to == a)

@@ -127,11 +127,11 @@ fn Symbol.sample(self, x: Int, y: Int) -> Html {
 }
 
 // Draws one row that says what each kind of line means.
-pub fn draw_key(lab: Lab) -> Figure {
-  symbols: List<Symbol> = if lab.needs.is_empty() {
-    [:whole, :broken, :fork, :stub]
-  } else {
+pub fn draw_key(has_needs: Bool) -> Figure {
+  symbols: List<Symbol> = if has_needs {
     [:whole, :to_fix, :unneeded, :fork, :stub]
+  } else {
+    [:whole, :broken, :fork, :stub]
   }
 
   var parts = List<Html>(), x = 0

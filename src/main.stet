@@ -2,7 +2,7 @@
 import cli
 import io
 import system
-import ./lab { Lab, Need }
+import ./lab { Description, Lab, Need }
 import ./page
 import ./parse { parse, parse_networks }
 import ./report { Report, failing_networks, is_met }
@@ -38,9 +38,11 @@ fn read_input(file: Path?, out: Path?) -> List<u8> {
 }
 
 // A choice is what follows one `--only`.
-fn chosen_networks(lab: Lab, choice: Str) -> List<Int> {
-  if choice == "failing" { return failing_networks(lab) }
-  parse_networks(lab, choice) catch mistake { fail Failure.bad_input("--only: {mistake.message}") }
+fn chosen_networks(described: Description, choice: Str) -> List<Int> {
+  if choice == "failing" { return failing_networks(described) }
+  parse_networks(described.lab, choice) catch mistake {
+    fail Failure.bad_input("--only: {mistake.message}")
+  }
 }
 
 // Whether a check has to fail if this need does. With `failing`, that's true of every need.
@@ -50,19 +52,21 @@ spec fn asks_for(lab: Lab, choices: [Text], need: Need) -> Bool {
   }
 }
 
-fn hidden_networks(lab: Lab, choices: [Text]) -> Set<Int> {
+fn hidden_networks(described: Description, choices: [Text]) -> Set<Int> {
   if choices.is_empty() { return Set() }
 
   var shown = Set<Int>()
   for done, choice in choices {
-    invariant every need in lab.needs {
-      if asks_for(lab, choices[..done], need) { shown.has(need.network) or is_met(lab, need) }
+    invariant every need in described.needs {
+      if asks_for(described.lab, choices[..done], need) {
+        shown.has(need.network) or is_met(described.lab, need)
+      }
     }
 
-    shown.extend(chosen_networks(lab, choice))
+    shown.extend(chosen_networks(described, choice))
   }
 
-  Set.of(lab.shown_networks()).difference(shown)
+  Set.of(described.lab.shown_networks()).difference(shown)
 }
 
 // Returns the exit code.
@@ -72,26 +76,26 @@ fn run(options: Options) -> u8 {
     last parse(_) returned described
       and not described.needs.is_empty()
       and every need in described.needs {
-        if options.only.is_empty() or asks_for(described, options.only, need) {
-          is_met(described, need)
+        if options.only.is_empty() or asks_for(described.lab, options.only, need) {
+          is_met(described.lab, need)
         }
       }
   }
 
   out = options.out?.path()
   source = read_input(options.file?.path(), out) catch io.Error(e) { fail Failure.bad_input("{e}") }
-  lab = parse(source) catch mistake {
+  description = parse(source) catch mistake {
     fail Failure.bad_lab("line {mistake.line_number}: {mistake.message}")
   }
 
-  if options.check and lab.needs.is_empty() { fail Failure.bad_input("no needs to check") }
+  if options.check and description.needs.is_empty() { fail Failure.bad_input("no needs to check") }
 
-  hidden = hidden_networks(lab, options.only)
-  report = Report(lab, hidden)
+  hidden = hidden_networks(description, options.only)
+  report = Report(description, hidden)
   output = if options.check {
-    report.text(lab)
+    report.text(description.lab)
   } else {
-    page.svg(lab.without(hidden), report, options.trim)
+    page.svg(description, hidden, report, options.trim)
   }
 
   io.save_or_print(out, add => add(output)) catch e { fail Failure.write_failed("{e}") }

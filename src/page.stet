@@ -4,7 +4,7 @@ import ./diagram
 import ./emphasis { Emphasis }
 import ./excerpt { Excerpt }
 import ./idle { idle_devices }
-import ./lab { Lab }
+import ./lab { Description, Lab }
 import ./legend
 import ./report { Report }
 import ./style { Figure, Font }
@@ -14,19 +14,20 @@ const title_height = 36
 const line_height = 20
 
 // `trim` only affects the diagram. The report and the legend are always about the whole lab.
-pub fn svg(lab: Lab, report: Report, trim: Bool) -> Text {
-  proved require lab.has_sound_cabling()
+pub fn svg(described: Description, hidden: Set<Int>, report: Report, trim: Bool) -> Text {
+  proved require described.lab.has_sound_cabling()
 
-  title = if lab.title.is_empty() { "Virtual networks" } else { lab.title[..] }
-  emphasis = Emphasis(lab, report)
+  lab = described.lab.without(hidden)
+  title = if described.title.is_empty() { "Virtual networks" } else { described.title[..] }
+  emphasis = Emphasis(described, report)
   drawn = Excerpt(lab, if trim { idle_devices(lab, report) } else { Set() })
   left_out_count = lab.devices.size - drawn.lab.devices.size
   drawing = diagram.draw(drawn.lab, emphasis.for_excerpt(drawn))
   entries = legend.draw(lab, emphasis, drawing.width)
-  var figures: List<Figure> = [drawing, legend.draw_key(lab), entries]
+  var figures: List<Figure> = [drawing, legend.draw_key(not described.needs.is_empty()), entries]
   if left_out_count > 0 { figures.insert(0, draw_left_out_count(left_out_count)) }
   if not lab.hidden.is_empty() { figures.insert(0, draw_hidden_count(lab.hidden.size)) }
-  if not lab.needs.is_empty() { figures.insert(0, draw_report(lab, report)) }
+  if not described.needs.is_empty() { figures.insert(0, draw_report(lab, report)) }
 
   var parts = List<Html>(), y = margin + title_height, widest = Font.title.width_of(title)
   for figure in figures {

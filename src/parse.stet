@@ -1,6 +1,6 @@
 // Reads a lab's description. README.md gives the format.
 import unicode
-import ./lab { Cable, Lab, Need, Network, Port }
+import ./lab { Cable, Description, Lab, Need, Network, Port }
 
 pub data Mistake { line_number: Int, message: Text }
 
@@ -19,14 +19,16 @@ fn Line.mistake(self, message: Str) -> Mistake { Mistake { line_number: @number,
 
 fn Line.misuse(self) -> Mistake { @mistake("expected `{@keyword.usage}`") }
 
-// The lab so far, with indexes for the names that later lines refer to.
+// The description so far, with indexes for the names that later lines refer to.
 type Reader {
+  title: Text = "",
   lab: Lab = Lab {},
+  needs: List<Need> = [],
   networks: Map<Int, Size> = Map(),
   devices: Map<Text, Size> = Map(),
   ports: Map<Text, Size> = Map(),
   cabled_on_line: Map<Size, Int> = Map(),
-  needs: Set<Need> = Set(),
+  needs_either_way: Set<Need> = Set(),
 }
   claim @lab.has_sound_cabling()
   claim every _, port in @ports { port < @lab.ports.size }
@@ -34,8 +36,8 @@ type Reader {
     @cabled_on_line.has(cable.from) and @cabled_on_line.has(cable.to)
   }
 
-pub fn parse(source: [u8]) -> Lab {
-  claim if succeeds { result.has_sound_cabling() }
+pub fn parse(source: [u8]) -> Description {
+  claim if succeeds { result.lab.has_sound_cabling() }
 
   lines = split_lines(source)
   var reader = Reader {}
@@ -59,7 +61,7 @@ pub fn parse(source: [u8]) -> Lab {
     if line.keyword is :need { reader.add_needs(line) }
   }
 
-  reader.lab
+  Description { title: reader.title, lab: reader.lab, needs: reader.needs }
 }
 
 // Leaves out blank lines and comments.
@@ -105,8 +107,8 @@ fn is_line_ending(char: Char) -> Bool { Int(char) is 0x0a..=0x0d | 0x85 | 0x2028
 
 fn Reader.set_title(edit self, line: Line) {
   if line.words.is_empty() { fail line.misuse() }
-  if not @lab.title.is_empty() { fail line.mistake("the lab already has a title") }
-  @lab.title = line.words.join(" ")
+  if not @title.is_empty() { fail line.mistake("the lab already has a title") }
+  @title = line.words.join(" ")
 }
 
 fn parse_id(line: Line, word: Str) -> Int {
@@ -241,7 +243,7 @@ fn Reader.add_needs(edit self, line: Line) {
   for network in networks {
     for to in others {
       either_way = Need { network, from: min(from, to), to: max(from, to) }
-      if @needs.add(either_way) { @lab.needs.push(Need { network, from, to }) }
+      if @needs_either_way.add(either_way) { @needs.push(Need { network, from, to }) }
     }
   }
 }

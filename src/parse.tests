@@ -12,8 +12,7 @@ const sample = """
   """
 
 test "reads every kind of line, in any order" {
-  expect parse(sample) == Lab {
-    title: "Bench #2",
+  lab = Lab {
     networks: [Network { id: 10, label: "lights out" }, Network { id: 30 }, Network { id: 20 }],
     devices: ["a", "b"],
     ports: [
@@ -23,6 +22,8 @@ test "reads every kind of line, in any order" {
     ],
     cables: [Cable { from: 0, to: 2 }],
   }
+
+  expect parse(sample) == Description { title: "Bench #2", lab }
 }
 
 test "a file from Windows reads the same" {
@@ -30,14 +31,14 @@ test "a file from Windows reads the same" {
 }
 
 test "a range includes both of its ends" {
-  lab = parse("network 1\nnetwork 2\nnetwork 3\nnetwork 4\ndevice a\nport 1 2-3")
+  lab = parse("network 1\nnetwork 2\nnetwork 3\nnetwork 4\ndevice a\nport 1 2-3").lab
   expect lab.ports[0].allowed == Set.of([1, 2])
 }
 
-expect parse("") == Lab {}
+expect parse("") == Description {}
 
 test "needs go by line, network and device, and one that's repeated counts once" {
-  lab = parse("""
+  Description { lab, needs, .. } = parse("""
     need 10,30 b c a c
     device a
     need all a b
@@ -51,7 +52,7 @@ test "needs go by line, network and device, and one that's repeated counts once"
     """)
 
   expect lab.ports.size == 1
-  expect lab.needs.map(need => {
+  expect needs.map(need => {
     "{lab.networks[need.network].id} {lab.devices[need.from]} {lab.devices[need.to]}"
   }) == ["30 b c", "30 b a", "10 b c", "10 b a", "20 a b", "20 c a"]
 }
@@ -156,7 +157,7 @@ test "no name that shares a line of the picture can change that line's direction
   expect parse("device a\n{line}") fails Mistake { line_number: 2, .. }
 
   // A title or a label stands alone, and a right-to-left name needs no mark.
-  expect parse("title {name}\nnetwork 1 {name}\ndevice מתג # {name}").devices == ["מתג"]
+  expect parse("title {name}\nnetwork 1 {name}\ndevice מתג # {name}").lab.devices == ["מתג"]
 }
 
 // The ID or the range is followed by one of the separators.
@@ -186,7 +187,7 @@ test "no list that a port reads as networks is taken for a label" (
 
   if has_comment { list.add(" # the test networks") }
   networks = ids.map(id => "network {id}\n").join("")
-  expect parse("{networks}device a\nport 1 {list}").ports[0].allowed.size == ids.size
+  expect parse("{networks}device a\nport 1 {list}").lab.ports[0].allowed.size == ids.size
   expect parse("title t\nnetwork 70000 {list}") fails Mistake { line_number: 2, .. }
 }
 
@@ -202,7 +203,7 @@ test "a label is refused only if it has a digit, and nothing but digits, commas,
         if is_list {
           expect parse("network 1 {label}") fails Mistake { line_number: 1, .. }
         } else {
-          expect parse("network 1 {label}").networks[0].label == label.trim()
+          expect parse("network 1 {label}").lab.networks[0].label == label.trim()
         }
       }
     }
@@ -210,8 +211,9 @@ test "a label is refused only if it has a digit, and nothing but digits, commas,
 }
 
 test "a label may have numbers among other things, and a title may be just numbers" {
-  lab = parse("title 10 20 30\nnetwork 10 rack 20\nnetwork 20 192.168.20.0/24")
-  expect lab.title == "10 20 30"
+  Description { title, lab, .. } =
+    parse("title 10 20 30\nnetwork 10 rack 20\nnetwork 20 192.168.20.0/24")
+  expect title == "10 20 30"
   expect lab.networks.map(network => network.label) == ["rack 20", "192.168.20.0/24"]
 }
 
@@ -242,8 +244,9 @@ test "a title and a label keep every word before their comment, and none after" 
 ) {
   text = spell([first] + rest)
   comment = if start is some(found) { "{found.text} {spell(remark)}" } else { "" }
-  lab = parse("title {text} {comment}\nnetwork 1 {text} {comment}\nnetwork 2 {comment}")
-  expect lab.title == text
+  Description { title, lab, .. } =
+    parse("title {text} {comment}\nnetwork 1 {text} {comment}\nnetwork 2 {comment}")
+  expect title == text
   expect lab.networks.map(network => network.label) == [text, ""]
 }
 

@@ -2,7 +2,7 @@
 import printf
 import ./fixes { Direction, Fix, find_fixes, is_least_fix }
 import ./islands { can_travel, first_reachable }
-import ./lab { Lab, Need }
+import ./lab { Description, Lab, Need }
 
 // A need that fails. It has no fix if no cables join its devices.
 pub data Unmet { need: Need, fix: Fix? }
@@ -14,18 +14,19 @@ pub spec fn is_met(lab: Lab, need: Need) -> Bool {
 }
 
 // Leaves out the needs of the hidden networks.
-pub fn Report.new(lab: Lab, hidden: Set<Int> = Set()) -> Report {
-  proved require lab.has_sound_cabling()
-  spec shown = lab.needs.filter(need => not hidden.has(need.network))
+pub fn Report.new(described: Description, hidden: Set<Int> = Set()) -> Report {
+  proved require described.lab.has_sound_cabling()
+  spec whole = described.lab
+  spec shown = described.needs.filter(need => not hidden.has(need.network))
   claim result.need_count == shown.size
-  claim result.unmet.map(unmet => unmet.need) == shown.filter(need => not is_met(lab, need))
+  claim result.unmet.map(unmet => unmet.need) == shown.filter(need => not is_met(whole, need))
   claim every unmet in result.unmet {
-    is_least_fix(lab, unmet.need.network, unmet.need.from, unmet.need.to, unmet.fix)
+    is_least_fix(whole, unmet.need.network, unmet.need.from, unmet.need.to, unmet.fix)
   }
 
-  needs = lab.needs.filter(need => not hidden.has(need.network))
-  failing = failing_needs(lab, needs)
-  fixes = fixes_for(lab, failing)
+  needs = described.needs.filter(need => not hidden.has(need.network))
+  failing = failing_needs(described.lab, needs)
+  fixes = fixes_for(described.lab, failing)
   Report {
     need_count: needs.size,
     unmet: failing.map(need => {
@@ -34,10 +35,10 @@ pub fn Report.new(lab: Lab, hidden: Set<Int> = Set()) -> Report {
   }
 }
 
-pub fn failing_networks(lab: Lab) -> List<Int> {
-  claim every need in lab.needs { is_met(lab, need) or result.has(need.network) }
+pub fn failing_networks(described: Description) -> List<Int> {
+  claim every need in described.needs { is_met(described.lab, need) or result.has(need.network) }
 
-  Set.of(failing_needs(lab, lab.needs).map(need => need.network)).keys()
+  Set.of(failing_needs(described.lab, described.needs).map(need => need.network)).keys()
 }
 
 spec fn tells_travel(lab: Lab, network: Int, firsts: [Int]) -> Bool {

@@ -3,8 +3,8 @@ import ./parse { parse }
 import ./sample_labs { Parts, device_count, lab_of, network_count }
 
 fn report_on(source: Str) -> Text {
-  lab = parse(source)
-  Report(lab).text(lab)
+  described = parse(source)
+  Report(described).text(described.lab)
 }
 
 expect report_on("") == "needs met: 0 of 0\n"
@@ -65,12 +65,13 @@ test "a fix has the fewest ports, and not the fewest cables" {
 }
 
 test "a need fails exactly when no island has both devices, and gets its own fix" (parts: Parts) {
-  var lab = lab_of(parts), expected = List<Unmet>()
+  lab = lab_of(parts)
+  var needs = List<Need>(), expected = List<Unmet>()
   for to in 0..device_count {
     for network in 0..network_count {
       for from in 0..to {
         need = Need { network, from, to }
-        lab.needs.push(need)
+        needs.push(need)
         if not islands(lab, network).any(island => island.has(from) and island.has(to)) {
           expected.push(Unmet { need, fix: find_fixes(lab, network, from, :from_hub)[to] })
         }
@@ -78,5 +79,5 @@ test "a need fails exactly when no island has both devices, and gets its own fix
     }
   }
 
-  expect Report(lab) == Report { need_count: lab.needs.size, unmet: expected }
+  expect Report(Description { lab, needs }) == Report { need_count: needs.size, unmet: expected }
 }
