@@ -25,16 +25,17 @@ type Scene {
   tag_width: Int,
 }
 
-pub fn draw(lab: Lab, emphasis: Emphasis) -> Figure {
+pub fn draw(lab: Lab, emphasis: Emphasis, tag_width: Int) -> Figure {
   proved require lab.has_sound_cabling()
 
   places = placement.place(lab)
   device_walls = walls.arrange(lab, places)
   harness = ordering.order_strands(lab, places, device_walls)
-  interiors =
-    List.filled_by(lab.devices.size, device => Interior(lab, device_walls, harness, device))
+  interiors = List.filled_by(
+    lab.devices.size,
+    device => Interior(lab, device_walls, harness, device, tag_width),
+  )
 
-  tag_width = style.tag_width_in(lab)
   labels = List.filled_by(lab.ports.size, port => label_for(lab, harness, emphasis, port))
   label_widths = labels.map(label => {
     tag_width + Font.note.width_of(label.name + label.warning + label.aside) + 2 * label_margin

@@ -1,11 +1,13 @@
 import ./lab { Description, Need }
 import ./report { Report }
 import ./sample_labs { Parts, lab_of }
+import ./view { View }
 
 // Returns the markup of each cable, from the bottom to the top.
 fn drawn_cables(lab: Lab) -> List<Text> {
   described = Description { lab }
-  svg = draw(lab, Emphasis(described, Report(described))).markup.into_text()
+  view = View { described }
+  svg = draw(lab, Emphasis(view, Report(view)), style.tag_width_in(view)).markup.into_text()
   svg.split_text("<g class=\"cable\">").list()[1..].map(rest => "{rest.cut_text("</g>").0}")
 }
 
@@ -29,8 +31,9 @@ test "a cable shows a whole strand where both ends agree, and a break where they
 
 fn label_in(lab: Lab, port: Int, needs: List<Need> = []) -> Label {
   described = Description { lab, needs }
+  view = View { described }
   harness = Harness(lab, walls.arrange(lab, placement.place(lab)))
-  label_for(lab, harness, Emphasis(described, Report(described)), port)
+  label_for(lab, harness, Emphasis(view, Report(view)), port)
 }
 
 test "a port's label says what it blocks, or how many if that's too long" {

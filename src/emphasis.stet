@@ -1,19 +1,19 @@
 // Decides what the picture shows in red, so that the diagram and the legend agree.
 import ./excerpt { Excerpt }
-import ./lab { Description }
 import ./report { Report }
+import ./view { View }
 
 // `to_allow` has, for each port, the networks whose fixes name it.
 pub type Emphasis { has_needs: Bool, to_allow: List<Set<Int>> }
 
-pub fn Emphasis.new(described: Description, report: Report) -> Emphasis {
-  var to_allow = List.filled(described.lab.ports.size, Set<Int>())
+pub fn Emphasis.new(view: View, report: Report) -> Emphasis {
+  var to_allow = List.filled(view.lab().ports.size, Set<Int>())
   for unmet in report.unmet {
     ports = unmet.fix else continue
     for port in ports { to_allow[port].add(unmet.need.network) }
   }
 
-  Emphasis { has_needs: not described.needs.is_empty(), to_allow }
+  Emphasis { has_needs: view.has_needs(), to_allow }
 }
 
 // The same emphasis, with the ports numbered as they are in the excerpt.

@@ -1,5 +1,7 @@
-// Cuts some devices out of a lab, so that the rest can be laid out as a lab of its own.
+// Makes the part of a lab that gets drawn into a lab of its own, so that the diagram needn't know
+// of hidden networks or of devices that are left out.
 import ./lab { Cable, Lab, Port }
+import ./view { View }
 
 // Devices, ports and cables keep their order, but not their positions. Networks keep both, and so
 // their colors. `ports` has the position in the whole lab of each of the excerpt's ports.
@@ -19,16 +21,18 @@ spec fn keeps_port(whole: Lab, left_out: Set<Int>, port: Int) -> Bool {
   }
 }
 
-// The devices' cables go with them, and so do the ports at both ends of those.
-pub fn Excerpt.new(whole: Lab, left_out: Set<Int>) -> Excerpt {
-  proved require whole.has_sound_cabling()
+// Takes the hidden networks off every port, and leaves out these devices. Their cables go with
+// them, and so do the ports at both ends of those.
+pub fn Excerpt.new(view: View, left_out: Set<Int>) -> Excerpt {
+  proved require view.described.lab.has_sound_cabling()
+  spec whole = view.described.lab
   spec devices_kept = range_list(0, whole.devices.size).filter(device => not left_out.has(device))
   spec cables_kept = whole.cables.filter(cable => keeps_cable(whole, left_out, cable))
   claim result.lab.networks == whole.networks, result.lab.has_sound_cabling()
   claim result.lab.devices.size == devices_kept.size
   claim every at, device in devices_kept { result.lab.devices[at] == whole.devices[device] }
 
-  // A port that's kept has the same name and networks, and is on the same device.
+  // A port that's kept has the same name and shown networks, and is on the same device.
   claim result.ports.size == result.lab.ports.size, result.ports.all_distinct(port => port)
   claim every port in 0..whole.ports.size {
     result.ports.has(port) == keeps_port(whole, left_out, port)
@@ -36,9 +40,14 @@ pub fn Excerpt.new(whole: Lab, left_out: Set<Int>) -> Excerpt {
 
   claim every at, port in result.lab.ports {
     original = whole.ports[result.ports[at]]
-    port.name == original.name
-      and port.allowed == original.allowed
-      and devices_kept[port.device] == original.device
+    port.name == original.name and devices_kept[port.device] == original.device
+  }
+
+  claim every at, port in result.lab.ports {
+    every network: Int {
+      port.allowed.has(network)
+        == (whole.ports[result.ports[at]].allowed.has(network) and not view.hidden.has(network))
+    }
   }
 
   // A cable that's kept joins the same ports.
@@ -48,28 +57,31 @@ pub fn Excerpt.new(whole: Lab, left_out: Set<Int>) -> Excerpt {
       and result.ports[cable.to] == cables_kept[at].to
   }
 
-  peers = whole.peers()
-  devices = Selection(List.filled_by(whole.devices.size, device => not left_out.has(device)))
-  ports = Selection(List.filled_by(whole.ports.size, port => {
-    not left_out.has(whole.ports[port].device)
-      and not (peers[port] is some(peer) and left_out.has(whole.ports[peer].device))
+  source = view.lab()
+  peers = source.peers()
+  devices = Selection(List.filled_by(source.devices.size, device => not left_out.has(device)))
+  ports = Selection(List.filled_by(source.ports.size, port => {
+    not left_out.has(source.ports[port].device)
+      and not (peers[port] is some(peer) and left_out.has(source.ports[peer].device))
   }))
 
-  prove every cable in whole.cables {
+  prove every cable in source.cables {
     (ports.positions[cable.from] is not none and ports.positions[cable.to] is not none)
-      == keeps_cable(whole, left_out, cable)
+      == keeps_cable(source, left_out, cable)
   }
 
   lab = Lab {
-    networks: whole.networks,
-    hidden: whole.hidden,
-    devices: devices.kept.map(device => whole.devices[device]),
+    networks: source.networks,
+    devices: devices.kept.map(device => source.devices[device]),
     ports: ports.kept.map(port => {
-      device =
-        devices.positions[whole.ports[port].device] else panic("a kept port's device is kept")
-      Port { ..whole.ports[port], device }
+      Port { device, name, allowed } = source.ports[port]
+      Port {
+        device: devices.positions[device] else panic("a kept port's device is kept"),
+        name,
+        allowed: allowed.difference(view.hidden),
+      }
     }),
-    cables: whole.cables.filter_map(cable => {
+    cables: source.cables.filter_map(cable => {
       Cable { from: try ports.positions[cable.from], to: try ports.positions[cable.to] }
     }),
   }

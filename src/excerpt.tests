@@ -1,5 +1,11 @@
+import ./lab { Description }
 import ./parse { parse }
 import ./sample_labs { DeviceNumber, Parts, lab_of }
+
+fn excerpt_of(lab: Lab, left_out: Set<Int>, hidden: Set<Int> = Set()) -> Excerpt {
+  described = Description { lab }
+  Excerpt(View { described, hidden }, left_out)
+}
 
 test "a device takes its cables with it, and the ports that they plugged into" {
   whole = parse("""
@@ -27,11 +33,17 @@ test "a device takes its cables with it, and the ports that they plugged into" {
     cable host:1 switch:2
     """).lab
 
-  expect Excerpt(whole, Set.of([0])) == Excerpt { lab, ports: [3, 4, 5] }
+  expect excerpt_of(whole, Set.of([0])) == Excerpt { lab, ports: [3, 4, 5] }
 }
 
 test "with no device left out, the excerpt is the whole lab" (parts: Parts) {
-  expect Excerpt(lab_of(parts), Set()).lab == lab_of(parts)
+  expect excerpt_of(lab_of(parts), Set()).lab == lab_of(parts)
+}
+
+test "a hidden network is taken off every port, and keeps its place among the networks" {
+  whole = lab_of([:cable(0, 0b0111, 1, 0b0010), :open_port(1, 0b1010)])
+  expect excerpt_of(whole, Set(), hidden: Set.of([1])).lab
+    == lab_of([:cable(0, 0b0101, 1, 0b0000), :open_port(1, 0b1000)])
 }
 
 test "an excerpt has the ports of the parts that touch no device that's left out" (
@@ -44,7 +56,7 @@ test "an excerpt has the ports of the parts that touch no device that's left out
   }))
 
   whole = lab_of(parts)
-  Excerpt { lab, ports } = Excerpt(whole, Set.of(left_out.map(device => Int(device))))
+  Excerpt { lab, ports } = excerpt_of(whole, Set.of(left_out.map(device => Int(device))))
   expect lab.devices == whole.devices.filter(name => not left_out.any(n => name == "d{n}"))
   expect lab.cables == rest.cables
   expect lab.ports.size == rest.ports.size and ports.size == rest.ports.size

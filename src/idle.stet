@@ -1,18 +1,22 @@
 // Decides which devices `--trim` leaves out of the picture.
 import ./excerpt { Excerpt }
-import ./lab { Cable, Lab }
+import ./lab { Cable, Lab, Port }
 import ./report { Report, Unmet }
+import ./view { View }
 
-spec fn allows_any(lab: Lab, port: Int) -> Bool {
-  lab.ports.get(port) is some(found) and not found.allowed.is_empty()
+spec fn allows_shown(view: View, port: Port) -> Bool {
+  any network in port.allowed { not view.hidden.has(network) }
 }
 
-// Whether one of the device's ports allows a network, or either end of one of its cables does.
-spec fn has_strand(lab: Lab, device: Int) -> Bool {
-  (any port in lab.ports { port.device == device and not port.allowed.is_empty() })
+// Whether one of the device's ports allows a shown network, or either end of one of its cables
+// does.
+spec fn has_strand(view: View, device: Int) -> Bool {
+  lab = view.described.lab
+  (any port in lab.ports { port.device == device and allows_shown(view, port) })
     or any cable in lab.cables {
       (lab.is_port_of(cable.from, device) or lab.is_port_of(cable.to, device))
-        and (allows_any(lab, cable.from) or allows_any(lab, cable.to))
+        and ((lab.ports.get(cable.from) is some(near) and allows_shown(view, near))
+          or (lab.ports.get(cable.to) is some(far) and allows_shown(view, far)))
     }
 }
 
@@ -23,33 +27,33 @@ spec fn is_named_in(lab: Lab, unmet: Unmet, device: Int) -> Bool {
 }
 
 // Returns the devices that no strand reaches, whole or broken, and that the report doesn't name.
-// The lab's hidden networks have to be off its ports already.
-pub fn idle_devices(lab: Lab, report: Report) -> Set<Int> {
-  claim every device in 0..lab.devices.size {
+pub fn idle_devices(view: View, report: Report) -> Set<Int> {
+  claim every device in 0..view.described.lab.devices.size {
     result.has(device)
-      == (not has_strand(lab, device)
-        and not any unmet in report.unmet { is_named_in(lab, unmet, device) })
+      == (not has_strand(view, device)
+        and not any unmet in report.unmet { is_named_in(view.described.lab, unmet, device) })
   }
 
-  (reached, named) = (reached_devices(lab), named_devices(lab, report))
-  devices = List.filled_by(lab.devices.size, device => Int(device))
+  (reached, named) = (reached_devices(view), named_devices(view.lab(), report))
+  devices = List.filled_by(view.lab().devices.size, device => Int(device))
   Set.of(devices).difference(reached).difference(named)
 }
 
-fn reached_devices(lab: Lab) -> Set<Int> {
-  claim every device: Int { result.has(device) == has_strand(lab, device) }
+fn reached_devices(view: View) -> Set<Int> {
+  claim every device: Int { result.has(device) == has_strand(view, device) }
 
+  lab = view.lab()
+  has_tag = lab.ports.map(port => port.allowed.any(network => view.shows(network)))
   var reached = Set<Int>()
-  for port in lab.ports {
-    if not port.allowed.is_empty() { reached.add(port.device) }
+  for at, port in lab.ports {
+    if has_tag[at] { reached.add(port.device) }
   }
 
   // A device that only blocks a strand is where its break is drawn.
   for cable in lab.cables {
-    (from, to) = (lab.ports[cable.from], lab.ports[cable.to])
-    if not from.allowed.is_empty() or not to.allowed.is_empty() {
-      reached.add(from.device)
-      reached.add(to.device)
+    if has_tag[cable.from] or has_tag[cable.to] {
+      reached.add(lab.ports[cable.from].device)
+      reached.add(lab.ports[cable.to].device)
     }
   }
 
@@ -86,12 +90,17 @@ fn named_devices(lab: Lab, report: Report) -> Set<Int> {
 
 // Trimming can't make a lab look healthier than it is: a cable with a strand, whole or broken,
 // stays.
-pub proof fn trimming_hides_no_strand(lab: Lab, report: Report, cable: Cable, network: Int) {
-  require lab.has_sound_cabling(), lab.cables.has(cable)
+pub proof fn trimming_hides_no_strand(view: View, report: Report, cable: Cable, network: Int) {
+  spec lab = view.described.lab
+
+  require lab.has_sound_cabling(), lab.cables.has(cable), not view.hidden.has(network)
   require lab.ports[cable.from].allowed.has(network) or lab.ports[cable.to].allowed.has(network)
-  claim if Excerpt(lab, idle_devices(lab, report)) returns drawn {
+
+  claim if Excerpt(view, idle_devices(view, report)) returns drawn {
     any kept in drawn.lab.cables {
       drawn.ports[kept.from] == cable.from and drawn.ports[kept.to] == cable.to
     }
   }
+
+  prove has_strand(view, lab.ports[cable.from].device), has_strand(view, lab.ports[cable.to].device)
 }

@@ -27,9 +27,8 @@ const chain = """
 
 fn idle_with_only_10(source: Str) -> List<Text> {
   described = parse(source)
-  lab = described.lab
-  hidden = Set.of([1])
-  idle_devices(lab.without(hidden), Report(described, hidden)).map(device => lab.devices[device])
+  view = View { described, hidden: Set.of([1]) }
+  idle_devices(view, Report(view)).map(device => described.lab.devices[device])
 }
 
 test "a device with no port that allows a shown network is idle" {

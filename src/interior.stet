@@ -2,7 +2,6 @@
 import ./geometry { Point, Upright }
 import ./harness { Harness }
 import ./lab { Lab }
-import ./style
 import ./walls { Side, Walls }
 import ./wiring { Bus, Wire }
 
@@ -19,13 +18,19 @@ pub type Interior {
   bus_distances: [Map<Int, Int>; 2],
 }
 
-pub fn Interior.new(lab: Lab, walls: Walls, harness: Harness, device: Int) -> Interior {
+pub fn Interior.new(
+  lab: Lab,
+  walls: Walls,
+  harness: Harness,
+  device: Int,
+  tag_width: Int,
+) -> Interior {
   wires = wiring.routes(lab, walls, device)
     .map((network, route) => route.wire(network, walls, harness))
     .sorted_by(wire => wire.network)
 
   // Tags straddle the wall.
-  margin = style.tag_width_in(lab) / 2 + track_width
+  margin = tag_width / 2 + track_width
   bus_distances = [lay_buses(wires, :left, margin), lay_buses(wires, :right, margin)]
   zone_widths = [zone_width(bus_distances[0], margin), zone_width(bus_distances[1], margin)]
   middle = max(wires.filter_map(wire => trunk_run(wire)).max() else 0, least_middle_width)

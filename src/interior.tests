@@ -1,13 +1,13 @@
 import random
 import ./placement { place }
-import ./sample_labs { Parts, lab_of }
+import ./sample_labs { Parts, lab_of, tag_width }
 import ./walls { arrange }
 
 // The lines of a device's first network, in a box 100 wide whose middle is at y = 0.
 fn lines_in(parts: Parts, device: Int) -> Lines {
   lab = lab_of(parts)
   walls = arrange(lab, place(lab))
-  interior = Interior(lab, walls, Harness(lab, walls), device)
+  interior = Interior(lab, walls, Harness(lab, walls), device, tag_width)
   interior.lines(interior.wires[0], [0, 100], 0)
 }
 
@@ -65,7 +65,7 @@ test "the crossings that the ordering counts are the ones that are drawn" (parts
   }
 
   for device in 0..lab.devices.size {
-    interior = Interior(lab, walls, harness, device)
+    interior = Interior(lab, walls, harness, device, tag_width)
     drawn =
       interior.wires.map(wire => segments(interior.lines(wire, [0, interior.least_width], 0).path))
     for a in 0..drawn.size {

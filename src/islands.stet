@@ -1,5 +1,7 @@
 // Works out where a network can travel, and so which islands it forms.
+import ./excerpt { Excerpt }
 import ./lab { Lab }
+import ./view { View }
 
 // The device that has this port, provided that the port allows the network or is listed in `also`.
 pub spec fn open_end(lab: Lab, port: Size, network: Int, also: [Int]) -> Size? {
@@ -172,19 +174,22 @@ proof fn travel_ignores_other_networks(
     == can_travel_with(other, network, count, a, b, also)
 }
 
-// The picture is drawn from the lab without its hidden networks. The claims on `islands` put them
-// wholly in terms of `has_network` and `can_travel`, so a shown network has the same ones there.
-pub proof fn hiding_leaves_the_rest_alone(
-  lab: Lab,
-  hidden: Set<Int>,
-  network: Int,
-  a: Int,
-  b: Int,
-) {
-  require not hidden.has(network)
-  claim has_network(lab.without(hidden), network, a) == has_network(lab, network, a)
-  claim can_travel(lab.without(hidden), network, lab.cables.size, a, b)
-    == can_travel(lab, network, lab.cables.size, a, b)
+// The legend is worked out from the whole lab, and the diagram from an excerpt that lacks the
+// hidden networks. The claims on `islands` put them wholly in terms of `has_network` and
+// `can_travel`, so a shown network has the same ones in both.
+pub proof fn hiding_leaves_the_rest_alone(view: View, network: Int, a: Int, b: Int) {
+  spec lab = view.described.lab
 
-  travel_ignores_other_networks(lab, lab.without(hidden), network, lab.cables.size, a, b, [])
+  require lab.has_sound_cabling(), not view.hidden.has(network)
+
+  claim if Excerpt(view, Set()) returns drawn {
+    lab.agrees_on(drawn.lab, network)
+      and has_network(drawn.lab, network, a) == has_network(lab, network, a)
+      and can_travel(drawn.lab, network, lab.cables.size, a, b)
+        == can_travel(lab, network, lab.cables.size, a, b)
+  }
+
+  if Excerpt(view, Set()) returns drawn {
+    travel_ignores_other_networks(lab, drawn.lab, network, lab.cables.size, a, b, [])
+  }
 }

@@ -9,13 +9,11 @@ pub data Port { device: Size, name: Text, allowed: Set<Int> }
 // The two ports that a cable joins.
 pub data Cable { from: Size, to: Size }
 
-// `hidden` is empty for a lab as described. See `without`.
 pub data Lab {
   networks: List<Network> = [],
   devices: List<Text> = [],
   ports: List<Port> = [],
   cables: List<Cable> = [],
-  hidden: Set<Int> = Set(),
 }
 
 // The network has to reach from one device to the other.
@@ -115,24 +113,6 @@ pub spec fn Lab.agrees_on(self, other: Lab, network: Int) -> Bool {
       port.device == other.ports[at].device
         and port.allowed.has(network) == other.ports[at].allowed.has(network)
     }
-}
-
-// Returns the lab with these networks taken off every port, so that they have no strands. They stay
-// in `networks`, so that the others keep their positions, and with those their colors.
-pub fn Lab.without(self, hidden: Set<Int>) -> Lab {
-  claim every network: Int { hidden.has(network) or @agrees_on(result, network) }
-  claim every port in result.ports {
-    every network in hidden { not port.allowed.has(network) }
-  }
-
-  ports = @ports.map(port => Port { ..port, allowed: port.allowed.difference(hidden) })
-  Lab { ..self, ports, hidden }
-}
-
-pub fn Lab.shown_networks(self) -> List<Int> {
-  List
-    .filled_by(@networks.size, network => Int(network))
-    .filter(network => not @hidden.has(network))
 }
 
 // Returns a port's name as a cable line spells it, such as core:1.

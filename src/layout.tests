@@ -1,13 +1,14 @@
 import ./harness { Harness }
 import ./placement { place }
-import ./sample_labs { Parts, lab_of }
+import ./sample_labs { Parts, lab_of, tag_width }
 import ./walls { arrange }
 
 fn layout_of(lab: Lab) -> Layout {
   placement = place(lab)
   walls = arrange(lab, placement)
   harness = Harness(lab, walls)
-  interiors = List.filled_by(lab.devices.size, device => Interior(lab, walls, harness, device))
+  interiors =
+    List.filled_by(lab.devices.size, device => Interior(lab, walls, harness, device, tag_width))
   lay_out(Plan { lab, placement, walls, interiors, label_widths: lab.ports.map(_ => 30) })
 }
 

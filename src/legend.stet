@@ -6,6 +6,7 @@ import ./emphasis { Emphasis }
 import ./islands { islands }
 import ./lab { Break, Lab }
 import ./style { Figure, Font }
+import ./view { View }
 
 const entry_height = 26
 const detail_height = 16
@@ -62,10 +63,11 @@ fn Entry.count_text(self) -> Text {
 fn Entry.height(self) -> Int { entry_height + detail_height * max(@details.size - 1, 0) }
 
 // Sets the entries in as many columns as fit in the width `room`, or in one if that's too narrow.
-pub fn draw(lab: Lab, emphasis: Emphasis, room: Int) -> Figure {
-  shown = lab.shown_networks()
+pub fn draw(view: View, emphasis: Emphasis, room: Int) -> Figure {
+  lab = view.lab()
+  shown = view.shown_networks()
   entries = shown.map(network => entry_for(lab, emphasis, network))
-  tag_width = style.tag_width_in(lab)
+  tag_width = style.tag_width_in(view)
   swatch_width = tag_width + 2 * swatch_overhang
   label_x = swatch_width + column_gap / 2
   count_x =

@@ -15,7 +15,8 @@ const pair = """
 
 fn entry_in(source: Str, network: Int) -> Entry {
   described = parse(source)
-  entry_for(described.lab, Emphasis(described, Report(described)), network)
+  view = View { described }
+  entry_for(view.lab(), Emphasis(view, Report(view)), network)
 }
 
 test "an entry counts the islands, and names them and the breaks when there's trouble" {

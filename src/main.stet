@@ -6,6 +6,7 @@ import ./lab { Description, Lab, Need }
 import ./page
 import ./parse { parse, parse_networks }
 import ./report { Report, failing_networks, is_met }
+import ./view { View }
 
 // Draws each virtual network in a lab as a colored strand along the cables, as SVG.
 data Options {
@@ -66,7 +67,7 @@ fn hidden_networks(described: Description, choices: [Text]) -> Set<Int> {
     shown.extend(chosen_networks(described, choice))
   }
 
-  Set.of(described.lab.shown_networks()).difference(shown)
+  Set.of(List.filled_by(described.lab.networks.size, network => Int(network))).difference(shown)
 }
 
 // Returns the exit code.
@@ -90,12 +91,12 @@ fn run(options: Options) -> u8 {
 
   if options.check and description.needs.is_empty() { fail Failure.bad_input("no needs to check") }
 
-  hidden = hidden_networks(description, options.only)
-  report = Report(description, hidden)
+  view = View { described: description, hidden: hidden_networks(description, options.only) }
+  report = Report(view)
   output = if options.check {
     report.text(description.lab)
   } else {
-    page.svg(description, hidden, report, options.trim)
+    page.svg(view, report, options.trim)
   }
 
   io.save_or_print(out, add => add(output)) catch e { fail Failure.write_failed("{e}") }

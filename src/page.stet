@@ -4,30 +4,36 @@ import ./diagram
 import ./emphasis { Emphasis }
 import ./excerpt { Excerpt }
 import ./idle { idle_devices }
-import ./lab { Description, Lab }
+import ./lab { Lab }
 import ./legend
 import ./report { Report }
 import ./style { Figure, Font }
+import ./view { View }
 
 const margin = 28
 const title_height = 36
 const line_height = 20
 
 // `trim` only affects the diagram. The report and the legend are always about the whole lab.
-pub fn svg(described: Description, hidden: Set<Int>, report: Report, trim: Bool) -> Text {
-  proved require described.lab.has_sound_cabling()
+pub fn svg(view: View, report: Report, trim: Bool) -> Text {
+  proved require view.described.lab.has_sound_cabling()
 
-  lab = described.lab.without(hidden)
-  title = if described.title.is_empty() { "Virtual networks" } else { described.title[..] }
-  emphasis = Emphasis(described, report)
-  drawn = Excerpt(lab, if trim { idle_devices(lab, report) } else { Set() })
+  lab = view.lab()
+  title = if view.described.title.is_empty() {
+    "Virtual networks"
+  } else {
+    view.described.title[..]
+  }
+
+  emphasis = Emphasis(view, report)
+  drawn = Excerpt(view, if trim { idle_devices(view, report) } else { Set() })
   left_out_count = lab.devices.size - drawn.lab.devices.size
-  drawing = diagram.draw(drawn.lab, emphasis.for_excerpt(drawn))
-  entries = legend.draw(lab, emphasis, drawing.width)
-  var figures: List<Figure> = [drawing, legend.draw_key(not described.needs.is_empty()), entries]
+  drawing = diagram.draw(drawn.lab, emphasis.for_excerpt(drawn), style.tag_width_in(view))
+  entries = legend.draw(view, emphasis, drawing.width)
+  var figures: List<Figure> = [drawing, legend.draw_key(view.has_needs()), entries]
   if left_out_count > 0 { figures.insert(0, draw_left_out_count(left_out_count)) }
-  if not lab.hidden.is_empty() { figures.insert(0, draw_hidden_count(lab.hidden.size)) }
-  if not described.needs.is_empty() { figures.insert(0, draw_report(lab, report)) }
+  if not view.hidden.is_empty() { figures.insert(0, draw_hidden_count(view.hidden.size)) }
+  if view.has_needs() { figures.insert(0, draw_report(lab, report)) }
 
   var parts = List<Html>(), y = margin + title_height, widest = Font.title.width_of(title)
   for figure in figures {

@@ -3,6 +3,7 @@ import printf
 import ./fixes { Direction, Fix, find_fixes, is_least_fix }
 import ./islands { can_travel, first_reachable }
 import ./lab { Description, Lab, Need }
+import ./view { View }
 
 // A need that fails. It has no fix if no cables join its devices.
 pub data Unmet { need: Need, fix: Fix? }
@@ -14,19 +15,19 @@ pub spec fn is_met(lab: Lab, need: Need) -> Bool {
 }
 
 // Leaves out the needs of the hidden networks.
-pub fn Report.new(described: Description, hidden: Set<Int> = Set()) -> Report {
-  proved require described.lab.has_sound_cabling()
-  spec whole = described.lab
-  spec shown = described.needs.filter(need => not hidden.has(need.network))
+pub fn Report.new(view: View) -> Report {
+  proved require view.described.lab.has_sound_cabling()
+  spec whole = view.described.lab
+  spec shown = view.described.needs.filter(need => not view.hidden.has(need.network))
   claim result.need_count == shown.size
   claim result.unmet.map(unmet => unmet.need) == shown.filter(need => not is_met(whole, need))
   claim every unmet in result.unmet {
     is_least_fix(whole, unmet.need.network, unmet.need.from, unmet.need.to, unmet.fix)
   }
 
-  needs = described.needs.filter(need => not hidden.has(need.network))
-  failing = failing_needs(described.lab, needs)
-  fixes = fixes_for(described.lab, failing)
+  needs = view.described.needs.filter(need => view.shows(need.network))
+  failing = failing_needs(view.lab(), needs)
+  fixes = fixes_for(view.lab(), failing)
   Report {
     need_count: needs.size,
     unmet: failing.map(need => {

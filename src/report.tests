@@ -4,7 +4,7 @@ import ./sample_labs { Parts, device_count, lab_of, network_count }
 
 fn report_on(source: Str) -> Text {
   described = parse(source)
-  Report(described).text(described.lab)
+  Report(View { described }).text(described.lab)
 }
 
 expect report_on("") == "needs met: 0 of 0\n"
@@ -79,5 +79,6 @@ test "a need fails exactly when no island has both devices, and gets its own fix
     }
   }
 
-  expect Report(Description { lab, needs }) == Report { need_count: needs.size, unmet: expected }
+  described = Description { lab, needs }
+  expect Report(View { described }) == Report { need_count: needs.size, unmet: expected }
 }

@@ -5,6 +5,9 @@ import ./lab { Cable, Lab, Network, Port }
 pub const device_count = 6
 pub const network_count = 4
 
+// This is what the picture gives their two-digit IDs.
+pub const tag_width = 20
+
 pub type DeviceNumber = Int where 0 <= it < device_count
 
 // Bit n is set if network n is allowed.

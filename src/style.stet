@@ -3,7 +3,7 @@ import colors
 import markup
 import math { tau }
 import unicode
-import ./lab { Lab }
+import ./view { View }
 
 pub const stylesheet: Html = embed "stylesheet.html"
 
@@ -86,8 +86,8 @@ fn fill_palette() -> List<Text> {
 
 // All of a lab's tags are as wide as the longest ID that's shown needs. The width is even, so that
 // a tag can be centered on a wall.
-pub fn tag_width_in(lab: Lab) -> Int {
-  largest_id = lab.shown_networks().map(network => lab.networks[network].id).max() else 0
+pub fn tag_width_in(view: View) -> Int {
+  largest_id = view.shown_networks().map(network => view.lab().networks[network].id).max() else 0
   Font.tag.width_of("{largest_id}").round_up(2) + 8
 }
 
