@@ -2,11 +2,10 @@
 import cli
 import io
 import system
-import ./lab { Description, Lab, Need }
+import ./only { asks_for }
 import ./page
-import ./parse { parse, parse_networks }
-import ./report { Report, failing_networks, is_met }
-import ./view { View }
+import ./parse { parse }
+import ./report { Report, is_met }
 
 // Draws each virtual network in a lab as a colored strand along the cables, as SVG.
 data Options {
@@ -38,38 +37,6 @@ fn read_input(file: Path?, out: Path?) -> List<u8> {
   io.reader_or_stdin(file).read_all()
 }
 
-// A choice is what follows one `--only`.
-fn chosen_networks(described: Description, choice: Str) -> List<Int> {
-  if choice == "failing" { return failing_networks(described) }
-  parse_networks(described.lab, choice) catch mistake {
-    fail Failure.bad_input("--only: {mistake.message}")
-  }
-}
-
-// Whether a check has to fail if this need does. With `failing`, that's true of every need.
-spec fn asks_for(lab: Lab, choices: [Text], need: Need) -> Bool {
-  any choice in choices {
-    choice == "failing" or (parse_networks(lab, choice) returns listed and listed.has(need.network))
-  }
-}
-
-fn hidden_networks(described: Description, choices: [Text]) -> Set<Int> {
-  if choices.is_empty() { return Set() }
-
-  var shown = Set<Int>()
-  for done, choice in choices {
-    invariant every need in described.needs {
-      if asks_for(described.lab, choices[..done], need) {
-        shown.has(need.network) or is_met(described.lab, need)
-      }
-    }
-
-    shown.extend(chosen_networks(described, choice))
-  }
-
-  Set.of(List.filled_by(described.lab.networks.size, network => Int(network))).difference(shown)
-}
-
 // Returns the exit code.
 fn run(options: Options) -> u8 {
   // A check never passes with nothing to check, or while a need that was asked for fails.
@@ -91,7 +58,10 @@ fn run(options: Options) -> u8 {
 
   if options.check and description.needs.is_empty() { fail Failure.bad_input("no needs to check") }
 
-  view = View { described: description, hidden: hidden_networks(description, options.only) }
+  view = only.view_for(description, options.only) catch mistake {
+    fail Failure.bad_input("--only: {mistake.message}")
+  }
+
   report = Report(view)
   output = if options.check {
     report.text(description.lab)
