@@ -58,8 +58,8 @@ fn run(options: Options) -> u8 {
 
   if options.check and description.needs.is_empty() { fail Failure.bad_input("no needs to check") }
 
-  view = only.view_for(description, options.only) catch mistake {
-    fail Failure.bad_input("--only: {mistake.message}")
+  view = only.view_for(description, options.only) catch bad {
+    fail Failure.bad_input("--only: {bad.message}")
   }
 
   report = Report(view)

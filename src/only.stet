@@ -1,13 +1,14 @@
 // Works out which networks `--only` chooses. A choice is what follows one `--only`.
 import ./lab { Description, Lab, Need }
-import ./parse { parse_networks }
+import ./network_lists { Declared }
 import ./report { failing_networks, is_met }
 import ./view { View }
 
 // Whether a check has to fail if this need does. With `failing`, that's true of every need.
 pub spec fn asks_for(lab: Lab, choices: [Text], need: Need) -> Bool {
   any choice in choices {
-    choice == "failing" or (parse_networks(lab, choice) returns listed and listed.has(need.network))
+    choice == "failing"
+      or (Declared(lab.networks).read_word(choice) returns listed and listed.has(need.network))
   }
 }
 
@@ -32,5 +33,5 @@ pub fn view_for(described: Description, choices: [Text]) -> View {
 
 fn chosen_networks(described: Description, choice: Str) -> List<Int> {
   if choice == "failing" { return failing_networks(described) }
-  parse_networks(described.lab, choice)
+  Declared(described.lab.networks).read_word(choice)
 }

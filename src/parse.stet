@@ -1,6 +1,7 @@
 // Reads a lab's description. README.md gives the format.
 import unicode
 import ./lab { Cable, Description, Lab, Need, Network, Port }
+import ./network_lists { Declared, read_id }
 
 pub data Mistake { line_number: Int, message: Text }
 
@@ -24,7 +25,7 @@ type Reader {
   title: Text = "",
   lab: Lab = Lab {},
   needs: List<Need> = [],
-  networks: Map<Int, Size> = Map(),
+  networks: Declared = Declared(),
   devices: Map<Text, Size> = Map(),
   ports: Map<Text, Size> = Map(),
   cabled_on_line: Map<Size, Int> = Map(),
@@ -111,12 +112,9 @@ fn Reader.set_title(edit self, line: Line) {
   @title = line.words.join(" ")
 }
 
-fn parse_id(line: Line, word: Str) -> Int {
-  word.parse_digits(10) else fail line.mistake("`{word}` isn't a network's ID, such as 10")
-}
-
 fn Reader.add_network(edit self, line: Line) {
-  id = parse_id(line, line.words.first() else fail line.misuse())
+  word = line.words.first() else fail line.misuse()
+  id = read_id(word) catch bad { fail line.mistake(bad.message) }
   if @networks.has(id) { fail line.mistake("network {id} is declared twice") }
   label = line.words[1..].join(" ")
   if looks_like_networks(label) {
@@ -125,7 +123,7 @@ fn Reader.add_network(edit self, line: Line) {
     )
   }
 
-  @networks[id] = @lab.networks.size
+  @networks.add(id)
   @lab.networks.push(Network { id, label })
 }
 
@@ -157,46 +155,14 @@ fn Reader.add_port(edit self, line: Line) {
   if @lab.devices.is_empty() { fail line.mistake("a port has to come after its device") }
   name = line.words.first() else fail line.misuse()
   check_direction(line, name)
-  items = line.words[1..].flat_map(word => items_in(word))
-  if items.is_empty() { fail line.misuse() }
+  listed = @networks.read_port_list(line.words[1..]) catch bad { fail line.mistake(bad.message) }
+  allowed = listed else fail line.misuse()
 
-  allowed = @allowed_networks(line, items)
   port = @lab.ports.size
   @lab.ports.push(Port { device: @lab.devices.size - 1, name, allowed })
   full_name = @lab.port_name(port)
   if @ports.has(full_name) { fail line.mistake("port {full_name} is declared twice") }
   @ports[full_name] = port
-}
-
-fn items_in(word: Str) -> List<Text> {
-  word.split(',').map(item => "{item}").filter(item => not item.is_empty())
-}
-
-fn Reader.allowed_networks(self, line: Line, items: [Text]) -> Set<Int> {
-  var allowed = Set<Int>()
-  if items == ["none"] { return allowed }
-  if items == ["all"] { return Set.of(@networks_in_range(0, Int.max_value())) }
-
-  for item in items {
-    if item == "all" or item == "none" { fail line.mistake("`{item}` has to stand alone") }
-    if item.cut('-') is (low, some(high)) and not low.is_empty() and not high.is_empty() {
-      in_range = @networks_in_range(parse_id(line, low), parse_id(line, high))
-      if in_range.is_empty() {
-        fail line.mistake("no network is declared in the range {item}")
-      }
-
-      allowed.extend(in_range)
-    } else {
-      id = parse_id(line, item)
-      allowed.add(@networks.get(id) else fail line.mistake("network {id} isn't declared"))
-    }
-  }
-
-  allowed
-}
-
-fn Reader.networks_in_range(self, low_id: Int, high_id: Int) -> List<Int> {
-  @networks.filter_map((id, network) => if low_id <= id <= high_id { Int(network) } else { none })
 }
 
 fn Reader.add_cable(edit self, line: Line) {
@@ -223,19 +189,9 @@ fn Reader.plug_in(edit self, line: Line, name: Str) -> Size {
   port
 }
 
-// Reads a need's NETWORKS, and returns them in the order in which they were declared.
-fn Reader.listed_networks(self, line: Line, word: Str) -> List<Int> {
-  items = items_in(word)
-  if items.is_empty() or items.has("none") {
-    fail line.mistake("expected `all`, or IDs and ranges such as 10,20-29, but found `{word}`")
-  }
-
-  @allowed_networks(line, items).keys().sorted()
-}
-
 fn Reader.add_needs(edit self, line: Line) {
   [list, first, _, ..] = line.words else fail line.misuse()
-  networks = @listed_networks(line, list)
+  networks = @networks.read_word(list) catch bad { fail line.mistake(bad.message) }
   from = @device_named(line, first)
   others = line.words[2..].map(name => @device_named(line, name))
   if others.has(from) { fail line.mistake("device {first} is paired with itself") }
@@ -246,12 +202,4 @@ fn Reader.add_needs(edit self, line: Line) {
       if @needs_either_way.add(either_way) { @needs.push(Need { network, from, to }) }
     }
   }
-}
-
-// Reads a list of the lab's networks that's written as in a need, but comes from the command line.
-// So a mistake's line number means nothing.
-pub fn parse_networks(lab: Lab, word: Str) -> List<Int> {
-  var reader = Reader {}
-  for index, network in lab.networks { reader.networks[network.id] = index }
-  reader.listed_networks(Line { number: 0, keyword: :need, words: [] }, word)
 }
