@@ -4,8 +4,8 @@ import dataclasses
 import os
 import random
 
-from picture_rules import check, draw, run
-from random_labs import random_lab, with_needs
+from helpers.picture_rules import check, draw, run
+from helpers.random_labs import random_lab, with_needs
 
 lab_count = int(os.environ.get("LAB_COUNT", 90))
 for seed in range(lab_count):

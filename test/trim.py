@@ -3,8 +3,8 @@
 import os
 import random
 
-from picture_rules import Lab, check, draw
-from random_labs import random_lab, with_needs
+from helpers.picture_rules import Lab, check, draw
+from helpers.random_labs import random_lab, with_needs
 
 
 def trouble_in(picture):

@@ -1,7 +1,7 @@
 """Makes small random labs."""
 import itertools
 
-from picture_rules import Lab, device_of
+from .picture_rules import Lab, device_of
 
 
 def random_lab(rng):

@@ -4,7 +4,7 @@ import itertools
 import re
 import unicodedata
 
-from picture import between, bounds, bounds_of, ever_cross, nearby_pairs, overlap, segments, trace
+from .picture_reader import between, bounds, bounds_of, ever_cross, nearby_pairs, overlap, segments, trace
 
 # These are DejaVu Sans Mono's, as fractions of the font's size.
 ADVANCE, ASCENT, DESCENT = 0.6021, 0.76, 0.24

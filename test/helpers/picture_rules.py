@@ -5,10 +5,10 @@ import itertools
 import os
 import subprocess
 
-from lettering import check_figure, check_lettering, style_of
-from needs_model import Report, device_of, shown_networks
-from paint import check_paint, cross_colors, is_red
-from picture import Picture, bounds, bounds_of, distance, ever_cross, overlap, segments, trace
+from .lettering_rules import check_figure, check_lettering, style_of
+from .model import Report, device_of, shown_networks
+from .paint_rules import check_paint, cross_colors, is_red
+from .picture_reader import Picture, bounds, bounds_of, distance, ever_cross, overlap, segments, trace
 
 STRAND_WIDTH = 4
 

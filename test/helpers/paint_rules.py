@@ -1,6 +1,6 @@
 """Checks that what's in the right place can also be seen, and looks as README.md says."""
-from lettering import style_of
-from picture import between, segments, trace
+from .lettering_rules import style_of
+from .picture_reader import between, segments, trace
 
 
 def is_red(color):
