@@ -2,7 +2,7 @@
 """Checks a lab whose thin management cables, which are declared first, cross many wide ones."""
 from helpers.paint_rules import encloses
 from helpers.picture_reader import between, segments, trace
-from helpers.picture_rules import draw
+from helpers.program import draw
 
 LEAVES, SPINES = range(1, 5), range(1, 4)
 lines = ["title Fabric", "network 1 management"] + [f"network {network}" for network in range(101, 125)]

@@ -4,7 +4,8 @@ import dataclasses
 import os
 import random
 
-from helpers.picture_rules import check, draw, run
+from helpers.all_rules import check
+from helpers.program import draw, run
 from helpers.random_labs import random_lab, with_needs
 
 lab_count = int(os.environ.get("LAB_COUNT", 90))

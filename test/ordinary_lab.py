@@ -1,7 +1,8 @@
 #!/usr/bin/env python3
 """Checks the pictures of labs of an ordinary size, and that their crossings haven't grown. Each has
 two joined cores, four racks cabled to both, 12 appliances with two cables each, and 26 networks."""
-from helpers.picture_rules import Lab, check
+from helpers.all_rules import check
+from helpers.lab import Lab
 
 MANAGEMENT, STORAGE = 10, 20
 IDS = [MANAGEMENT, STORAGE] + [side + n for n in range(1, 13) for side in (100, 200)]

@@ -3,7 +3,7 @@
 import os
 import random
 
-from helpers.picture_rules import check
+from helpers.all_rules import check
 from helpers.random_labs import random_lab
 
 for seed in range(int(os.environ.get("LAB_COUNT", 150))):

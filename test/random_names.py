@@ -3,8 +3,9 @@
 import os
 import random
 
+from helpers.all_rules import check
 from helpers.lettering_rules import check_lettering
-from helpers.picture_rules import check, draw
+from helpers.program import draw
 from helpers.random_labs import wordy_lab
 
 FIRST_SEED = 150  # Lower seeds would repeat the labs of random_cabling.py.

@@ -3,7 +3,7 @@
 import os
 import random
 
-from helpers.picture_rules import check
+from helpers.all_rules import check
 from helpers.random_labs import random_lab, with_needs, wordy_lab
 
 FIRST_SEED = 300  # Lower seeds would repeat the labs of random_cabling.py and random_names.py.

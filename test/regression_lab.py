@@ -1,7 +1,10 @@
 #!/usr/bin/env python3
 """Checks a lab that has 173 breaks and one real fault: rack 2's uplinks leave out network 105."""
+from helpers.all_rules import check
+from helpers.lab import Lab
+from helpers.legend_rules import check_columns
 from helpers.paint_rules import cross_colors
-from helpers.picture_rules import Lab, check, check_columns, run
+from helpers.program import run
 
 UNITS = range(1, 13)
 IDS = [10, 20] + [side + n for n in UNITS for side in (100, 200)]

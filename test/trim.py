@@ -3,7 +3,9 @@
 import os
 import random
 
-from helpers.picture_rules import Lab, check, draw
+from helpers.all_rules import check
+from helpers.lab import Lab
+from helpers.program import draw
 from helpers.random_labs import random_lab, with_needs
 
 

@@ -1,8 +1,13 @@
-"""Works out a lab's report slowly, from the words of README.md."""
+"""Works out slowly, from the words of README.md, what a lab's report says and what its picture shows."""
+from .lab import device_of
 
 
-def device_of(port):
-    return port.split(":")[0]
+def groups_of(items, are_joined):
+    groups = []
+    for item in items:
+        joined = [group for group in groups if any(are_joined(item, other) for other in group)]
+        groups = [group for group in groups if group not in joined] + [sum(joined, [item])]
+    return groups
 
 
 def paths(lab, visited, goal):
@@ -51,5 +56,32 @@ class Report:
                 self.to_allow[port].add(network)
         self.count = f"needs met: {len(needs) - len(self.lines)} of {len(needs)}"
 
+    def answer_to_check(self):
+        """Returns the exit code, the output and the errors of --check."""
+        if not self.has_needs:
+            return 2, "", "strands: no needs to check\n"
+        return 4 if self.lines else 0, "".join(f"{line}\n" for line in self.lines + [self.count]), ""
+
     def is_red(self, blocking, network):
         return not self.has_needs or network in self.to_allow[blocking]
+
+
+def trimmed(ports, cables, report):
+    """Returns the devices, ports and cables that --trim draws. `ports` has only the shown networks."""
+    devices = {device_of(port) for port in ports if ports[port]} | report.named_devices
+    devices |= {device_of(port) for a, b in cables if ports[a] != ports[b] for port in (a, b)}
+    cut = [cable for cable in cables if not set(map(device_of, cable)) <= devices]
+    kept = [port for port in ports if device_of(port) in devices and not any(port in cable for cable in cut)]
+    return devices, {port: ports[port] for port in kept}, [cable for cable in cables if cable not in cut]
+
+
+class Expected:
+    """What the picture has to show. `devices`, `ports` and `cables` are those that are drawn."""
+
+    def __init__(self, lab, choices, trim):
+        self.lab = lab
+        self.ids = shown_networks(lab, choices)
+        self.report = Report(lab, self.ids)
+        ports = {port: allowed & set(self.ids) for port, allowed in lab.ports.items()}
+        drawn = trimmed(ports, lab.cables, self.report) if trim else (set(lab.devices()), ports, lab.cables)
+        self.devices, self.ports, self.cables = drawn

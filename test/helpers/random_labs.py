@@ -1,7 +1,7 @@
 """Makes small random labs."""
 import itertools
 
-from .picture_rules import Lab, device_of
+from .lab import Lab, device_of
 
 
 def random_lab(rng):
@@ -52,7 +52,7 @@ def wordy_lab(rng):
 
     lab = random_lab(rng)
     scale = rng.choice([1, 1000, 10**15])
-    devices = {device: device + word() for device in sorted(set(map(device_of, lab.ports)))}
+    devices = {device: device + word() for device in lab.devices()}
     names = {port: f"{devices[device_of(port)]}:{word()}-{n}" for n, port in enumerate(lab.ports)}
     ids = [network * scale for network in lab.ids]
     ports = {names[port]: {network * scale for network in allowed} for port, allowed in lab.ports.items()}
@@ -61,7 +61,7 @@ def wordy_lab(rng):
 
 
 def with_needs(rng, lab):
-    pairs = itertools.combinations(sorted(set(map(device_of, lab.ports))), 2)
+    pairs = itertools.combinations(lab.devices(), 2)
     needs = [(network, *rng.sample(pair, 2)) for pair in pairs for network in lab.ids]
     lab.needs = rng.sample(needs, min(len(needs), rng.choice([1, 3, 20])))
     return lab
