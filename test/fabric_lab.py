@@ -1,21 +1,20 @@
 #!/usr/bin/env python3
 """Checks a lab whose thin management cables, which are declared first, cross many wide ones."""
+from helpers.lab import Lab
 from helpers.paint_rules import encloses
 from helpers.picture_reader import between, segments, trace
 from helpers.program import draw
 
 LEAVES, SPINES = range(1, 5), range(1, 4)
-lines = ["title Fabric", "network 1 management"] + [f"network {network}" for network in range(101, 125)]
+lab = Lab([1, *range(101, 125)], labels={1: "management"}, title="Fabric")
 for leaf in LEAVES:
-    lines += [f"device leaf{leaf}", "port m 1"] + [f"port s{spine} 101-124" for spine in SPINES]
-for spine in SPINES:
-    lines += [f"device spine{spine}"] + [f"port l{leaf} 101-124" for leaf in LEAVES]
-lines += ["device mgmt"] + [f"port {leaf} 1" for leaf in LEAVES]
-lines += [f"cable mgmt:{leaf} leaf{leaf}:m" for leaf in LEAVES]
-lines += [f"cable leaf{leaf}:s{spine} spine{spine}:l{leaf}" for leaf in LEAVES for spine in SPINES]
+    lab.join(f"mgmt:{leaf}", f"leaf{leaf}:m", [1])
+for leaf in LEAVES:
+    for spine in SPINES:
+        lab.join(f"leaf{leaf}:s{spine}", f"spine{spine}:l{leaf}", "101-124")
 
 for options in [], ["--only", "1"]:
-    picture = draw("\n".join(lines), *options)
+    picture = draw(lab.describe(), *options)
     sheaths = {name: trace(picture.all(cable, "sheath")[0])[0] for name, cable in picture.cables.items()}
     painted, crossed = list(picture.cables), set()
     for leaf in LEAVES:

@@ -11,42 +11,30 @@ IDS = [MANAGEMENT, STORAGE] + [side + n for n in range(1, 13) for side in (100, 
 def ordinary_lab(second_rack):
     """Appliance n has the networks 100 + n and 200 + n, one on each cable. `second_rack` says where
     the second cable goes, given the rack that has the first."""
-    lab = Lab(IDS, {}, [], {})
-
-    def port(name, *ranges):
-        lab.ports[name] = {network for network in IDS if any(low <= network <= high for low, high in ranges)}
-        lab.spellings[name] = ",".join(f"{low}-{high}" for low, high in ranges)
-        return name
-
-    def trunk(name):
-        lab.ports[name], lab.spellings[name] = set(IDS), "all"
-        return name
-
-    def join(a, b, allowed):
-        lab.ports[a], lab.ports[b] = set(allowed), set(allowed)
-        lab.cables.append((a, b))
-
+    lab = Lab(IDS)
     for peer in ("peer1", "peer2"):
-        lab.cables.append((trunk(f"core1:{peer}"), trunk(f"core2:{peer}")))
+        lab.join(f"core1:{peer}", f"core2:{peer}", "all")
     for rack in range(1, 5):
         for core in (1, 2):
-            lab.cables.append((trunk(f"core{core}:{rack}"), trunk(f"rack{rack}:up{core}")))
+            lab.join(f"core{core}:{rack}", f"rack{rack}:up{core}", "all")
     for n in range(1, 13):
         rack = (n + 2) // 3
-        join(f"rack{rack}:a{n}", f"unit{n:02}:eth0", {MANAGEMENT, 100 + n})
-        join(f"rack{second_rack(rack)}:b{n}", f"unit{n:02}:eth1", {STORAGE, 200 + n})
+        lab.join(f"rack{rack}:a{n}", f"unit{n:02}:eth0", {MANAGEMENT, 100 + n})
+        lab.join(f"rack{second_rack(rack)}:b{n}", f"unit{n:02}:eth1", {STORAGE, 200 + n})
 
     # These ports are misconfigured. Network 212 is cut in two, and the others have another way around.
-    port("core2:peer2", (1, 199))
-    port("rack4:up1", (10, 110), (201, 212))
-    port("rack4:up2", (10, 111), (200, 299))
-    lab.ports["unit05:eth1"] = {MANAGEMENT, 205}
+    lab.allow("core2:peer2", "1-199")
+    lab.allow("rack4:up1", "10-110,201-212")
+    lab.allow("rack4:up2", "10-111,200-299")
+    lab.allow("unit05:eth1", {MANAGEMENT, 205})
     return lab
 
 
 # A counter that missed crossings would pass every limit. Two strands that fork three ways cross once.
-hub = {f"{device}:{n}": {1, 2} for n in range(3) for device in ("hub", f"leaf{n}")}
-picture = check(Lab([1, 2], hub, [(f"hub:{n}", f"leaf{n}:{n}") for n in range(3)], {}))
+hub = Lab([1, 2])
+for n in range(3):
+    hub.join(f"hub:{n}", f"leaf{n}:{n}", {1, 2})
+picture = check(hub)
 assert picture.count_crossings(picture.devices.values()) == 1
 
 has_nested_hairpins = False

@@ -8,27 +8,20 @@ from helpers.program import run
 
 UNITS = range(1, 13)
 IDS = [10, 20] + [side + n for n in UNITS for side in (100, 200)]
-lab = Lab(IDS, {}, [], {}, title="Appliance regression lab")
-
-
-def join(a, a_allows, b, b_allows):
-    lab.ports[a], lab.ports[b] = set(a_allows), set(b_allows)
-    lab.cables.append((a, b))
-
-
-join("core1:peer", IDS, "core2:peer", IDS)
-join("generator:lan", [10] + [100 + n for n in UNITS], "core1:gen", IDS)
-join("generator:wan", [200 + n for n in UNITS], "core2:gen", IDS)
-join("pxe:eth0", [10, 20], "core1:srv", [10, 20])
-lab.ports["core2:srv"] = {10, 20}
+lab = Lab(IDS, title="Appliance regression lab")
+lab.join("core1:peer", "core2:peer", IDS)
+lab.join("generator:lan", "core1:gen", [10] + [100 + n for n in UNITS], IDS)
+lab.join("generator:wan", "core2:gen", [200 + n for n in UNITS], IDS)
+lab.join("pxe:eth0", "core1:srv", [10, 20])
+lab.allow("core2:srv", [10, 20])
 for rack in range(1, 5):
     units = UNITS[3 * rack - 3:3 * rack]
     uplink = {10, 20} | {side + n for n in units for side in (100, 200)} - {105}
     for core in (1, 2):
-        join(f"core{core}:Eth1/{rack}", IDS, f"tor{rack}:up{core}", uplink)
+        lab.join(f"core{core}:Eth1/{rack}", f"tor{rack}:up{core}", IDS, uplink)
     for n in units:
-        join(f"tor{rack}:{n}a", [10, 20, 100 + n], f"dut{n}:lan", [10, 20, 100 + n])
-        join(f"tor{rack}:{n}b", [200 + n], f"dut{n}:wan", [200 + n])
+        lab.join(f"tor{rack}:{n}a", f"dut{n}:lan", [10, 20, 100 + n])
+        lab.join(f"tor{rack}:{n}b", f"dut{n}:wan", [200 + n])
 
 lab.needs += [(network, "pxe", f"dut{n}") for network in (10, 20) for n in UNITS]
 lab.needs += [(side + n, "generator", f"dut{n}") for n in UNITS for side in (100, 200)]

@@ -36,5 +36,5 @@ for seed in range(int(os.environ.get("LAB_COUNT", 200))):
     if not lab.needs:
         ports = {port: set(tags) for port, tags in picture.tags.items()}
         cables = [cable for cable in lab.cables if cable in picture.cables]
-        alone = draw(Lab(list(picture.legend), ports, cables, {}).describe())
+        alone = draw(Lab(list(picture.legend), ports, cables).describe())
         assert (picture.boxes, picture.sockets, picture.tags) == (alone.boxes, alone.sockets, alone.tags)

@@ -9,12 +9,30 @@ def device_of(port):
 @dataclasses.dataclass
 class Lab:
     ids: list
-    ports: dict  # The set of IDs that each port allows.
-    cables: list
-    spellings: dict  # How the description gives a port's IDs, if not as a plain list.
+    ports: dict = dataclasses.field(default_factory=dict)  # The set of IDs that each port allows.
+    cables: list = dataclasses.field(default_factory=list)
+    spellings: dict = dataclasses.field(default_factory=dict)  # A port's IDs, if not written as a plain list.
     labels: dict = dataclasses.field(default_factory=dict)
     title: str = ""
     needs: list = dataclasses.field(default_factory=list)  # A network and two devices, with no repeats.
+
+    def allow(self, port, networks):
+        """Adds the port, or changes it. `networks` is some IDs, or else "all" or ranges such as "1-9,20-29"."""
+        self.spellings.pop(port, None)
+        if isinstance(networks, str):
+            self.spellings[port] = networks
+            networks = self.ids if networks == "all" else self.ids_in(networks)
+        self.ports[port] = set(networks)
+
+    def ids_in(self, ranges):
+        ends = [[int(end) for end in item.split("-")] for item in ranges.split(",")]
+        return [network for network in self.ids if any(low <= network <= high for low, high in ends)]
+
+    def join(self, a, b, networks, b_networks=None):
+        """Adds two ports and a cable between them. Both allow the same networks, unless b's are given."""
+        self.allow(a, networks)
+        self.allow(b, networks if b_networks is None else b_networks)
+        self.cables.append((a, b))
 
     def devices(self):
         """Returns the devices in the order in which `describe` declares them."""

@@ -57,7 +57,7 @@ def wordy_lab(rng):
     ids = [network * scale for network in lab.ids]
     ports = {names[port]: {network * scale for network in allowed} for port, allowed in lab.ports.items()}
     cables = [(names[a], names[b]) for a, b in lab.cables]
-    return Lab(ids, ports, cables, {}, {network: phrase() for network in ids}, phrase())
+    return Lab(ids, ports, cables, labels={network: phrase() for network in ids}, title=phrase())
 
 
 def with_needs(rng, lab):
