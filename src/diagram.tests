@@ -1,6 +1,7 @@
 import ./lab { Description, Need }
 import ./report { Report }
 import ./sample_labs { Parts, lab_of }
+import ./setup { Setup }
 import ./view { View }
 
 // Returns the markup of each cable, from the bottom to the top.
@@ -32,8 +33,7 @@ test "a cable shows a whole strand where both ends agree, and a break where they
 fn label_in(lab: Lab, port: Int, needs: List<Need> = []) -> Label {
   described = Description { lab, needs }
   view = View { described }
-  harness = Harness(lab, walls.arrange(lab, placement.place(lab)))
-  label_for(lab, harness, Emphasis(view, Report(view)), port)
+  label_for(lab, Setup(lab).harness, Emphasis(view, Report(view)), port)
 }
 
 test "a port's label says what it blocks, or how many if that's too long" {

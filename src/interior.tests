@@ -1,13 +1,11 @@
 import random
-import ./placement { place }
 import ./sample_labs { Parts, lab_of, tag_width }
-import ./walls { arrange }
+import ./setup { Setup }
 
 // The lines of a device's first network, in a box 100 wide whose middle is at y = 0.
 fn lines_in(parts: Parts, device: Int) -> Lines {
-  lab = lab_of(parts)
-  walls = arrange(lab, place(lab))
-  interior = Interior(lab, walls, Harness(lab, walls), device, tag_width)
+  Setup { lab, walls, harness, .. } = Setup(lab_of(parts))
+  interior = Interior(lab, walls, harness, device, tag_width)
   interior.lines(interior.wires[0], [0, 100], 0)
 }
 
@@ -56,14 +54,13 @@ fn straddles(line: (Point, Point), other: (Point, Point)) -> Bool {
 }
 
 test "the crossings that the ordering counts are the ones that are drawn" (parts: Parts, seed: u8) {
-  lab = lab_of(parts)
-  walls = arrange(lab, place(lab))
-  var harness = Harness(lab, walls), rng = random.new(seed)
-  for port in 0..lab.ports.size {
-    keys = lab.networks.map(_ => rng.next())
-    harness.sort_lanes(port, network => keys[network])
+  var setup = Setup(lab_of(parts)), rng = random.new(seed)
+  for port in 0..setup.lab.ports.size {
+    keys = setup.lab.networks.map(_ => rng.next())
+    setup.harness.sort_lanes(port, network => keys[network])
   }
 
+  Setup { lab, walls, harness, .. } = setup
   for device in 0..lab.devices.size {
     interior = Interior(lab, walls, harness, device, tag_width)
     drawn =

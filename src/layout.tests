@@ -1,12 +1,8 @@
-import ./harness { Harness }
-import ./placement { place }
 import ./sample_labs { Parts, lab_of, tag_width }
-import ./walls { arrange }
+import ./setup { Setup }
 
 fn layout_of(lab: Lab) -> Layout {
-  placement = place(lab)
-  walls = arrange(lab, placement)
-  harness = Harness(lab, walls)
+  Setup { placement, walls, harness, .. } = Setup(lab)
   interiors =
     List.filled_by(lab.devices.size, device => Interior(lab, walls, harness, device, tag_width))
   lay_out(Plan { lab, placement, walls, interiors, label_widths: lab.ports.map(_ => 30) })

@@ -1,12 +1,11 @@
 // Measures how good an order of strands is, for the tests of other modules.
-import ./harness { Harness }
 import ./lab { Lab }
-import ./placement { place }
-import ./walls { arrange }
+import ./setup { Setup }
 import ./wiring
 
-pub fn crossings_in(lab: Lab, harness: Harness) -> Int {
-  walls = arrange(lab, place(lab))
+// Counts the crossings in all of the devices.
+pub fn crossings_in(setup: Setup) -> Int {
+  Setup { lab, walls, harness, .. } = setup
   var total = 0
   for device in 0..lab.devices.size {
     wires =

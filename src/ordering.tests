@@ -1,11 +1,10 @@
 import ./measures { crossings_in, has_good_order, runs_of_exits }
-import ./placement { place }
 import ./sample_labs { Parts, lab_of }
-import ./walls { arrange }
+import ./setup { Setup }
 
-fn ordered(lab: Lab) -> Harness {
-  placement = place(lab)
-  order_strands(lab, placement, arrange(lab, placement))
+fn ordered(lab: Lab) -> Setup {
+  setup = Setup(lab)
+  Setup { ..setup, harness: order_strands(lab, setup.placement, setup.walls) }
 }
 
 test "strands that leave together lie together, from the start of their path" {
@@ -17,9 +16,9 @@ test "strands that leave together lie together, from the start of their path" {
     :trunk(3, 5, 0b0101),
   ])
 
-  harness = ordered(lab)
-  expect [0, 2, 4].all(port => harness.lanes(port) == [1, 3, 0, 2])
-  expect crossings_in(lab, harness) == 0
+  setup = ordered(lab)
+  expect [0, 2, 4].all(port => setup.harness.lanes(port) == [1, 3, 0, 2])
+  expect crossings_in(setup) == 0
 }
 
 test "strands that join are ordered by where they came from" {
@@ -29,7 +28,7 @@ test "strands that join are ordered by where they came from" {
     :trunk(1, 2, 0b1111),
     :trunk(2, 3, 0b1111),
   ])
-  expect crossings_in(lab, ordered(lab)) == 0
+  expect crossings_in(ordered(lab)) == 0
 }
 
 test "strands stay together at one end when the other end has no need to part them" {
@@ -39,7 +38,7 @@ test "strands stay together at one end when the other end has no need to part th
     :open_port(1, 0b1000),
     :open_port(1, 0b1100),
   ])
-  harness = ordered(lab)
+  harness = ordered(lab).harness
   expect (harness.lane_of(0, 0) - harness.lane_of(0, 2)).abs() == 1
 }
 
@@ -53,12 +52,12 @@ test "strands that have to change sides cross just once" {
     :trunk(3, 5, 0b01),
   ])
 
-  expect crossings_in(lab, ordered(lab)) == 1
+  expect crossings_in(ordered(lab)) == 1
 }
 
 test "strands don't cross on their way around a loop" {
   lab = lab_of([:trunk(0, 1, 0b111), :trunk(1, 2, 0b111), :trunk(2, 0, 0b111)])
-  expect crossings_in(lab, ordered(lab)) == 0
+  expect crossings_in(ordered(lab)) == 0
 }
 
 test "networks that the same ports allow are side by side in every cable" (parts: Parts) {
@@ -70,7 +69,7 @@ test "networks that the same ports allow are side by side in every cable" (parts
   }
 
   footprints = List.filled_by(lab.networks.size, n => lab.ports.map(port => port.allowed.has(n)))
-  for ribbon in ordered(lab).ribbons {
+  for ribbon in ordered(lab).harness.ribbons {
     runs = ribbon.networks
       .map(network => footprints[network])
       .chunks_by(ports => ports)
@@ -84,7 +83,7 @@ test "strands that leave by the same ports are side by side, at one end of a cab
   parts: Parts,
 ) {
   lab = lab_of(parts)
-  harness = ordered(lab)
+  harness = ordered(lab).harness
   for ribbon in harness.ribbons {
     runs_at_ends =
       [ribbon.from, ribbon.to].map(port => runs_of_exits(lab, port, harness.lanes(port)))
@@ -106,7 +105,7 @@ test "strands that leave together are only parted if no order of their cable sui
   parts: Parts,
 ) {
   lab = lab_of(parts)
-  for ribbon in ordered(lab).ribbons {
+  for ribbon in ordered(lab).harness.ribbons {
     ends = [ribbon.from, ribbon.to]
     expect suits_every_end(lab, ends, ribbon.networks)
       == has_good_order(ribbon.networks, lanes => suits_every_end(lab, ends, lanes))

@@ -1,17 +1,15 @@
 import ./measures { crossings_in, runs_of_exits }
-import ./placement { place }
 import ./sample_labs { Parts, lab_of }
-import ./walls { arrange }
+import ./setup { Setup }
 
 // Returns the strands with only their twins put side by side, and then untangled.
-fn before_and_after(lab: Lab) -> (Harness, Harness) {
-  walls = arrange(lab, place(lab))
-  routes = List.filled_by(lab.devices.size, device => wiring.routes(lab, walls, device))
+fn before_and_after(lab: Lab) -> (Setup, Setup) {
+  var before = Setup(lab)
+  routes = List.filled_by(lab.devices.size, device => wiring.routes(lab, before.walls, device))
   twins = lab.first_twins()
-  var before = Harness(lab, walls)
-  for port in 0..lab.ports.size { before.sort_lanes(port, network => twins[network]) }
+  for port in 0..lab.ports.size { before.harness.sort_lanes(port, network => twins[network]) }
   var after = before
-  untangle(edit after, lab, walls, routes, twins)
+  untangle(edit after.harness, lab, before.walls, routes, twins)
   (before, after)
 }
 
@@ -25,7 +23,7 @@ test "a crossing is chased out along a path, where no single swap would help" {
   ])
 
   (before, after) = before_and_after(lab)
-  expect crossings_in(lab, before) == 1 and crossings_in(lab, after) == 0
+  expect crossings_in(before) == 1 and crossings_in(after) == 0
 }
 
 test "strands that leave together are swapped as one bunch" {
@@ -38,7 +36,7 @@ test "strands that leave together are swapped as one bunch" {
   ])
 
   (before, after) = before_and_after(lab)
-  expect crossings_in(lab, before) == 4 and crossings_in(lab, after) == 0
+  expect crossings_in(before) == 4 and crossings_in(after) == 0
 }
 
 test "no strands are parted, and a crossing is only added to join some" (parts: Parts) {
@@ -46,11 +44,11 @@ test "no strands are parted, and a crossing is only added to join some" (parts: 
   (before, after) = before_and_after(lab)
   var runs_joined = 0
   for port in 0..lab.ports.size {
-    joined = runs_of_exits(lab, port, before.lanes(port)).size
-      - runs_of_exits(lab, port, after.lanes(port)).size
+    joined = runs_of_exits(lab, port, before.harness.lanes(port)).size
+      - runs_of_exits(lab, port, after.harness.lanes(port)).size
     expect joined >= 0
     runs_joined += joined
   }
 
-  expect crossings_in(lab, after) <= crossings_in(lab, before) + runs_joined
+  expect crossings_in(after) <= crossings_in(before) + runs_joined
 }

@@ -1,9 +1,8 @@
-import ./placement { place }
 import ./sample_labs { Parts, lab_of }
+import ./setup { Setup }
 
 test "every port is on one wall of its own device, clear of the others" (parts: Parts) {
-  lab = lab_of(parts)
-  walls = arrange(lab, place(lab))
+  Setup { lab, walls, .. } = Setup(lab_of(parts))
   for port, details in lab.ports {
     expect walls.all_ports(details.device).count(other => other == port) == 1
     wall = walls.ports(details.device, walls.sockets[port].side)
@@ -16,9 +15,7 @@ test "every port is on one wall of its own device, clear of the others" (parts: 
 }
 
 test "a cable's ports face each other, or face the same way in one column" (parts: Parts) {
-  lab = lab_of(parts)
-  placement = place(lab)
-  walls = arrange(lab, placement)
+  Setup { lab, placement, walls, .. } = Setup(lab_of(parts))
   for port, socket in walls.sockets {
     peer = socket.peer else continue
     step = placement.spots[lab.ports[peer].device].column
@@ -30,11 +27,11 @@ test "a cable's ports face each other, or face the same way in one column" (part
 test "parallel cables keep their order, even if their ports don't" {
   var lab = lab_of([:trunk(0, 1, 1), :trunk(0, 1, 1)])
   swap(edit lab.cables[0].to, edit lab.cables[1].to)
-  walls = arrange(lab, place(lab))
+  walls = Setup(lab).walls
   expect walls.ports(0, :right) == [0, 2] and walls.ports(1, :left) == [3, 1]
 }
 
 test "ports with no cable fill the emptier wall" {
   lab = lab_of([:open_port(0, 1), :trunk(0, 1, 1), :trunk(0, 2, 1), :open_port(0, 1)])
-  expect arrange(lab, place(lab)).ports(0, :left) == [0, 5]
+  expect Setup(lab).walls.ports(0, :left) == [0, 5]
 }
