@@ -108,20 +108,3 @@ pub fn break_mark(x: Int, y: Int, is_red: Bool) -> Html {
 pub fn fork(x: Int, y: Int, color: Str) -> Html {
   "<circle cx=\"{x}\" cy=\"{y}\" r=\"4.5\" fill=\"{color}\"/>"
 }
-
-test "the first hundred networks all have different colors" {
-  expect Set.of(List.filled_by(100, network => network_color(network))).size == 100
-}
-
-test "no VLAN's color is red" {
-  for network in 0..4094 {
-    rgb = network_color(network)[1..].parse_digits(16) else panic("a color is written in hex")
-    (red, green, blue) = (rgb >> 16, (rgb >> 8) & 0xff, rgb & 0xff)
-
-    // A color is red if its hue is within 15 degrees of pure red's.
-    expect 4 * (green - blue).abs() >= red - min(green, blue)
-  }
-}
-
-expect Font.name.width_of("交换机") == Font.name.width_of("switch")
-expect Font.name.width_of("\u{1b}[1msw") == Font.name.width_of("switch")

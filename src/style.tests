@@ -19,3 +19,16 @@ test "no two of the first 200 networks look the same, and the first 30 are far a
     for earlier in 0..later { expect difference(earlier, later) > least }
   }
 }
+
+test "no VLAN's color is red" {
+  for network in 0..4094 {
+    rgb = network_color(network)[1..].parse_digits(16) else panic("a color is written in hex")
+    (red, green, blue) = (rgb >> 16, (rgb >> 8) & 0xff, rgb & 0xff)
+
+    // A color is red if its hue is within 15 degrees of pure red's.
+    expect 4 * (green - blue).abs() >= red - min(green, blue)
+  }
+}
+
+expect Font.name.width_of("交换机") == Font.name.width_of("switch")
+expect Font.name.width_of("\u{1b}[1msw") == Font.name.width_of("switch")
