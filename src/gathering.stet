@@ -2,37 +2,36 @@
 //
 // Where a group at one end partly overlaps a group at the other, the strands that they share link
 // them, and have to lie between the rest of the two. A group has only two edges, so there's an
-// order just when the links join the groups in chains, with no fork and no ring.
+// order just when the links join the groups in chains, with no fork and no ring. routing.stet
+// explains the words.
 import ./harness { Harness }
-import ./lab { Lab }
-import ./wiring { Route }
+import ./routing { Group, Routing }
 
-// The strands that leave together at one end of a cable.
-data Group { end: Int, number: Int }
+// A group at one of a cable's two ends, which are numbered 0 and 1.
+data EndGroup { end: Int, group: Group }
 
-// The strands that have the same group at each end.
-type Bundle = [Group; 2]
+// A bundle is known by its group at each end.
+type Bundle = [EndGroup; 2]
 
-// `routes` is indexed by device, and `twins` comes from `Lab.first_twins`.
-pub fn gather(edit harness: Harness, lab: Lab, routes: [Map<Int, Route>], twins: [Int]) {
+pub fn gather(edit harness: Harness, routing: Routing) {
   for ribbon in 0..harness.ribbons.size {
-    ports = [harness.ribbons[ribbon].from, harness.ribbons[ribbon].to]
+    (from, to) = (harness.ribbons[ribbon].from, harness.ribbons[ribbon].to)
     var bundles = Map<Int, Bundle>()
-    for network in harness.lanes(ports[0]) {
-      // A strand that stops at a port belongs only with its twins there.
-      alone = -1 - twins[network]
-      groups = ports.map(port => wiring.group_at(lab, routes, port, network) else alone)
-      bundles[network] = [Group { end: 0, number: groups[0] }, Group { end: 1, number: groups[1] }]
+    for network in harness.lanes(from) {
+      bundles[network] = [
+        EndGroup { end: 0, group: routing.group_at(from, network) },
+        EndGroup { end: 1, group: routing.group_at(to, network) },
+      ]
     }
 
     order = line_up(bundles.values()) else continue
-    harness.sort_lanes(ports[0], network => {
+    harness.sort_lanes(from, network => {
       order.position(bundles[network]) else panic("the order has every bundle")
     })
   }
 }
 
-type Groups { members: Map<Group, List<Bundle>> = Map() }
+type Groups { members: Map<EndGroup, List<Bundle>> = Map() }
 
 fn Groups.is_link(self, bundle: Bundle) -> Bool { bundle.all(group => @members[group].size > 1) }
 
@@ -45,7 +44,7 @@ fn line_up(lanes: [Bundle]) -> Set<Bundle>? {
     for group in bundle { groups.members.get_or_insert(group, []).push(bundle) }
   }
 
-  var inside_chains = Set<Group>()
+  var inside_chains = Set<EndGroup>()
   for group, members in groups.members {
     links = members.count(bundle => groups.is_link(bundle))
     if links > 2 { return none }

@@ -5,7 +5,9 @@ type GroupNumber = Int where 0 <= it < 5
 type Lanes = List<(GroupNumber, GroupNumber)> where it.size <= 7
 
 fn bundles_of(lanes: Lanes) -> List<Bundle> {
-  lanes.map(((near, far)) => [Group { end: 0, number: near }, Group { end: 1, number: far }])
+  lanes.map(((near, far)) => {
+    [EndGroup { end: 0, group: :going_on(near) }, EndGroup { end: 1, group: :going_on(far) }]
+  })
 }
 
 fn keeps_groups_together(lanes: [Bundle]) -> Bool {

@@ -1,12 +1,12 @@
 // Orders the strands in each cable, so that those that leave a device together stay together and
-// few of them cross.
+// few of them cross. routing.stet says what twins, groups, bundles, runs and bunches are.
 import ./gathering
 import ./harness { Harness }
 import ./lab { Lab }
 import ./placement { Placement }
+import ./routing { Routing }
 import ./untangling
-import ./walls { Side, Walls }
-import ./wiring { Route }
+import ./walls { Walls }
 
 const pass_count = 3
 
@@ -17,12 +17,13 @@ pub fn order_strands(lab: Lab, placement: Placement, walls: Walls) -> Harness {
   proved require lab.has_sound_cabling(), walls.follows_cabling(lab)
   claim every cable in lab.cables { result.carries(lab, walls, cable) }
 
-  routes = List.filled_by(lab.devices.size, device => wiring.routes(lab, walls, device))
+  routing = Routing(lab, walls)
   var harness = Harness(lab, walls)
 
   // Twins start side by side, and no later step parts them.
-  twins = lab.first_twins()
-  for port in 0..lab.ports.size { harness.sort_lanes(port, network => twins[network]) }
+  for port in 0..lab.ports.size {
+    harness.sort_lanes(port, network => routing.first_twin(network))
+  }
 
   // Combing a port copies the order from deeper in its device, so a pass carries one order along
   // the whole of a path. Strands that it has no reason to move keep their order from the pass
@@ -30,19 +31,19 @@ pub fn order_strands(lab: Lab, placement: Placement, walls: Walls) -> Harness {
   devices = placement.columns.flatten()
   for _ in 0..pass_count {
     for device in devices {
-      comb_wall(edit harness, walls, routes[device], device, :right)
+      for port in walls.ports(device, :right) { comb(edit harness, routing, port) }
     }
 
     for device in devices.reversed() {
-      comb_wall(edit harness, walls, routes[device], device, :left)
+      for port in walls.ports(device, :left) { comb(edit harness, routing, port) }
     }
   }
 
   // Gathering takes no notice of crossings. Untangling first leaves it less to move, and untangling
   // afterward removes what it can of those that were added.
-  untangling.untangle(edit harness, lab, walls, routes, twins)
-  gathering.gather(edit harness, lab, routes, twins)
-  untangling.untangle(edit harness, lab, walls, routes, twins)
+  untangling.untangle(edit harness, routing)
+  gathering.gather(edit harness, routing)
+  untangling.untangle(edit harness, routing)
   prove every cable in lab.cables { harness.carries(lab, walls, cable) } by {
     harness.carries_if_it_fits(lab, walls, cable)
   }
@@ -50,28 +51,19 @@ pub fn order_strands(lab: Lab, placement: Placement, walls: Walls) -> Harness {
   harness
 }
 
-fn comb_wall(
-  edit harness: Harness,
-  walls: Walls,
-  routes: Map<Int, Route>,
-  device: Int,
-  side: Side,
-) {
-  for port in walls.ports(device, side) { comb(edit harness, walls, routes, port) }
-}
-
-// Sorts a port's strands by where they go in its device. Those of one group end up side by
-// side, in the order that they have at one of their exits.
-data Destination { mean_bearing: F64, group: Int, lane_bearing: Int }
+// Where a strand goes in a device, as a key to sort by.
+data Destination { mean_bearing: F64, group_number: Int, lane_bearing: Int }
 
 Destination is Ordered
 
-fn comb(edit harness: Harness, walls: Walls, routes: Map<Int, Route>, port: Int) {
+// Sorts a port's strands by where they go in its device. Those of one group end up side by side, in
+// the order that they have at one of their exits.
+fn comb(edit harness: Harness, routing: Routing, port: Int) {
   var destinations = Map<Int, Destination>()
-  var previous = Destination { mean_bearing: -F64.infinity(), group: 0, lane_bearing: 0 }
+  var previous = Destination { mean_bearing: -F64.infinity(), group_number: 0, lane_bearing: 0 }
   for network in harness.lanes(port) {
     // A strand that ends at this port crosses nothing here, so it follows the one above it.
-    previous = destination(harness, walls, routes, port, network)
+    previous = destination(harness, routing, port, network)
       else Destination { ..previous, lane_bearing: Int.max_value() }
     destinations[network] = previous
   }
@@ -79,23 +71,16 @@ fn comb(edit harness: Harness, walls: Walls, routes: Map<Int, Route>, port: Int)
   harness.sort_lanes(port, network => destinations[network])
 }
 
-fn destination(
-  harness: Harness,
-  walls: Walls,
-  routes: Map<Int, Route>,
-  port: Int,
-  network: Int,
-) -> Destination? {
-  route = try routes.get(network)
-  if not route.goes_on_from(port) { return none }
-
+fn destination(harness: Harness, routing: Routing, port: Int, network: Int) -> Destination? {
+  route = try routing.route_from(port, network)
+  walls = routing.walls
   exits = route.ports().filter(other => other != port)
   guide = route.branches[Int(walls.sockets[port].side.opposite())].trunk else exits[0]
   guide_y = walls.sockets[guide].lane_y(harness.lane_of(guide, network))
   total = exits.sum(exit => bearing(walls, port, exit, walls.sockets[exit].middle()))
   Destination {
     mean_bearing: F64(total) / F64(exits.size),
-    group: route.group,
+    group_number: route.group_number,
     lane_bearing: bearing(walls, port, guide, guide_y),
   }
 }

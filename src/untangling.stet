@@ -1,40 +1,26 @@
 // Improves an order of strands, by swapping neighboring bunches wherever that removes a crossing or
-// joins up strands that leave together. It never parts those.
+// joins up strands that leave together. It never parts those. routing.stet explains the words.
 import ./harness { Harness }
-import ./lab { Lab }
-import ./walls { Walls }
-import ./wiring { Route, Wire }
+import ./routing { Group, Routing }
+import ./wiring { Wire }
 
 // The search stops after about this many steps, so that a large lab still takes only seconds, and
 // gives the same picture on every machine.
 const most_effort = 8_000_000_000
 const effort_per_lookup = 100
 
-// `routes` is indexed by device. Twins cross the same strands, so the search only looks at the
-// first of each set, and `twin_counts` says how many that one stands for.
-type Search {
-  lab: read Lab,
-  walls: read Walls,
-  routes: [Map<Int, Route>],
-  twins: [Int],
-  twin_counts: Map<Int, Int>,
-  effort: Int = 0,
-}
+// Twins cross the same strands, so the search only looks at the first of each set, and
+// `twin_counts` says how many that one stands for.
+type Search { routing: read Routing, twin_counts: Map<Int, Int>, effort: Int = 0 }
 
 // Two bunches of strands that are to change places. Each is a set of first twins.
 data Pair { upper: Set<Int>, lower: Set<Int> }
 
-// `twins` comes from `Lab.first_twins`, and twins have to be side by side already.
-pub fn untangle(
-  edit harness: Harness,
-  lab: Lab,
-  walls: Walls,
-  routes: [Map<Int, Route>],
-  twins: [Int],
-) {
+// Twins have to be side by side already.
+pub fn untangle(edit harness: Harness, routing: Routing) {
   var twin_counts = Map<Int, Int>()
-  for twin in twins { twin_counts.increment(twin) }
-  var search = Search { lab, walls, routes, twins, twin_counts }
+  for network in 0..routing.lab.networks.size { twin_counts.increment(routing.first_twin(network)) }
+  var search = Search { routing, twin_counts }
   var has_improved = true
   while has_improved {
     has_improved = false
@@ -47,18 +33,13 @@ pub fn untangle(
   }
 }
 
-fn Search.group_at(self, port: Int, network: Int) -> Int? {
-  wiring.group_at(@lab, @routes, port, network)
-}
-
-// A bunch is one network with its twins, or else strands that leave together at one end.
+// Splits the ribbon into bunches in three ways: by twins, and by the runs at each of its ends.
 fn Search.neighboring_bunches(self, harness: Harness, ribbon: Size) -> List<Pair> {
   found = harness.ribbons[ribbon]
-  firsts = found.networks.filter(network => @twins[network] == network)
+  firsts = found.networks.filter(network => @routing.first_twin(network) == network)
   var splits: List<List<Set<Int>>> = [firsts.map(network => Set.of([network]))]
   for port in [found.from, found.to] {
-    // A strand that stops here belongs with no other.
-    runs = firsts.chunks_by(network => @group_at(port, network) else (-1 - network))
+    runs = firsts.chunks_by(network => @routing.group_at(port, network))
     splits.push_unique(runs.map(run => Set.of(run)))
   }
 
@@ -92,7 +73,7 @@ fn Search.try_swap(edit self, edit harness: Harness, start: Size, pair: Pair) ->
     seen.add(step.ribbon)
 
     ends = [harness.ribbons[step.ribbon].from, harness.ribbons[step.ribbon].to]
-    devices = ends.map(port => Int(@lab.ports[port].device))
+    devices = ends.map(port => Int(@routing.lab.ports[port].device))
     for device in devices {
       if not tallies.has(device) {
         before = @crossings(harness, device, pair)
@@ -120,8 +101,8 @@ fn Search.try_swap(edit self, edit harness: Harness, start: Size, pair: Pair) ->
 }
 
 fn Search.steps_from(self, harness: Harness, device: Int, pair: Pair) -> List<Step> {
-  shared_ports = @walls.all_ports(device).filter(port => {
-    allowed = @lab.ports[port].allowed
+  shared_ports = @routing.walls.all_ports(device).filter(port => {
+    allowed = @routing.lab.ports[port].allowed
     pair.upper.any(network => allowed.has(network))
       and pair.lower.any(network => allowed.has(network))
   })
@@ -130,13 +111,15 @@ fn Search.steps_from(self, harness: Harness, device: Int, pair: Pair) -> List<St
 }
 
 fn Search.wires(self, harness: Harness, device: Int, bunch: Set<Int>) -> List<Wire> {
-  bunch.filter_map(network => (try @routes[device].get(network)).wire(network, @walls, harness))
+  bunch.filter_map(
+    network => (try @routing.route(device, network)).wire(network, @routing.walls, harness)
+  )
 }
 
 fn Search.crossings(edit self, harness: Harness, device: Int, pair: Pair) -> Int {
   (upper, lower) = (@wires(harness, device, pair.upper), @wires(harness, device, pair.lower))
-  lookups = (upper.size + lower.size) * (effort_per_lookup + @lab.networks.size)
-  @effort += @walls.all_ports(device).size * (lookups + upper.size * lower.size)
+  lookups = (upper.size + lower.size) * (effort_per_lookup + @routing.lab.networks.size)
+  @effort += @routing.walls.all_ports(device).size * (lookups + upper.size * lower.size)
   upper.sum(a => {
     @twin_counts[a.network] * lower.sum(b => @twin_counts[b.network] * wiring.crossings(a, b))
   })
@@ -180,17 +163,26 @@ data Lanes { first: Size, end: Size }
 
 // Returns none unless the bunch's strands are side by side.
 fn Search.lanes_of(self, networks: [Int], bunch: Set<Int>) -> Lanes? {
-  first = try networks.find_where(network => bunch.has(@twins[network]))
-  last = try networks.find_last_where(network => bunch.has(@twins[network]))
-  if not networks[first..last].all(network => bunch.has(@twins[network])) { return none }
+  first = try networks.find_where(network => bunch.has(@routing.first_twin(network)))
+  last = try networks.find_last_where(network => bunch.has(@routing.first_twin(network)))
+  if not networks[first..last].all(network => bunch.has(@routing.first_twin(network))) {
+    return none
+  }
+
   Lanes { first, end: last + 1 }
 }
 
-// At each end of a ribbon, counts the runs of neighboring strands that leave together.
+// At each end of a ribbon, counts the runs of strands that go on.
 fn Search.runs_at_ends(self, harness: Harness, ribbon: Size) -> List<Int> {
   found = harness.ribbons[ribbon]
   [found.from, found.to].map(port => {
-    groups = found.networks.map(network => @group_at(port, network))
-    groups.chunks_by(group => group).count(run => run[0] is not none)
+    var count = 0, previous: Group? = none
+    for network in found.networks {
+      group = @routing.group_at(port, network)
+      if group is :going_on(_) and previous != group { count += 1 }
+      previous = group
+    }
+
+    count
   })
 }

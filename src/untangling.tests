@@ -1,15 +1,19 @@
+import ./lab { Lab }
 import ./measures { crossings_in, runs_of_exits }
 import ./sample_labs { Parts, lab_of }
 import ./setup { Setup }
 
 // Returns the strands with only their twins put side by side, and then untangled.
 fn before_and_after(lab: Lab) -> (Setup, Setup) {
-  var before = Setup(lab)
-  routes = List.filled_by(lab.devices.size, device => wiring.routes(lab, before.walls, device))
-  twins = lab.first_twins()
-  for port in 0..lab.ports.size { before.harness.sort_lanes(port, network => twins[network]) }
+  setup = Setup(lab)
+  routing = Routing(lab, setup.walls)
+  var before = setup
+  for port in 0..lab.ports.size {
+    before.harness.sort_lanes(port, network => routing.first_twin(network))
+  }
+
   var after = before
-  untangle(edit after.harness, lab, before.walls, routes, twins)
+  untangle(edit after.harness, routing)
   (before, after)
 }
 

@@ -14,20 +14,14 @@ import ./walls { Side, Walls }
 pub data Branch { ports: List<Int> = [], trunk: Int? = none }
 
 // A network's way through a device. It doesn't depend on the order of the strands. Networks that
-// use the same ports of the device leave it together, and have the same `group`.
-pub data Route { branches: [Branch; 2] = [Branch {}, Branch {}], group: Int = 0 }
+// use the same ports of the device leave it together, and have the same `group_number`.
+pub data Route { branches: [Branch; 2] = [Branch {}, Branch {}], group_number: Int = 0 }
 
 pub fn Route.ports(self) -> List<Int> { @branches[0].ports + @branches[1].ports }
 
 // Whether the network comes in at this port and goes on to another.
 pub fn Route.goes_on_from(self, port: Int) -> Bool {
   @branches.any(branch => branch.ports.has(port)) and @branches.sum(branch => branch.ports.size) > 1
-}
-
-// The group that a strand leaves with, or none if it stops at this port.
-pub fn group_at(lab: Lab, routes_by_device: [Map<Int, Route>], port: Int, network: Int) -> Int? {
-  route = try routes_by_device[lab.ports[port].device].get(network)
-  if route.goes_on_from(port) { route.group } else { none }
 }
 
 // Returns the route of each network that the device has.
@@ -43,7 +37,7 @@ pub fn routes(lab: Lab, walls: Walls, device: Int) -> Map<Int, Route> {
   var groups = Map<List<Int>, Int>()
   for _, edit route in found {
     route.choose_trunk(walls)
-    route.group = groups.get_or_insert(route.ports(), groups.size)
+    route.group_number = groups.get_or_insert(route.ports(), groups.size)
   }
 
   found
