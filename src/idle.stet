@@ -43,7 +43,7 @@ fn reached_devices(view: View) -> Set<Int> {
   claim every device: Int { result.has(device) == has_strand(view, device) }
 
   lab = view.lab()
-  has_tag = lab.ports.map(port => port.allowed.any(network => view.shows(network)))
+  has_tag = lab.ports.map(port => view.shows_any(port.allowed))
   var reached = Set<Int>()
   for at, port in lab.ports {
     if has_tag[at] { reached.add(port.device) }

@@ -13,6 +13,17 @@ pub fn View.has_needs(self) -> Bool { not @described.needs.is_empty() }
 
 pub fn View.shows(self, network: Int) -> Bool { not @hidden.has(network) }
 
+pub fn View.shows_any(self, networks: Set<Int>) -> Bool {
+  claim result == any network in networks { not @hidden.has(network) }
+
+  prove if @hidden.has_all(networks) { networks.size <= @hidden.size } by {
+    pigeonhole(networks.keys(), network => network, @hidden.keys())
+  }
+
+  // The sizes spare a search through thousands of networks on a port that allows them all.
+  networks.size > @hidden.size or not @hidden.has_all(networks)
+}
+
 pub fn View.shown_networks(self) -> List<Int> {
   List.filled_by(@lab().networks.size, network => Int(network)).filter(network => @shows(network))
 }
