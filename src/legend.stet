@@ -5,7 +5,7 @@ import ./columns
 import ./emphasis { Emphasis }
 import ./islands { islands }
 import ./lab { Break, Lab }
-import ./style { Figure, Font }
+import ./style { Figure, Font, counted }
 import ./view { View }
 
 const entry_height = 26
@@ -56,9 +56,7 @@ fn describe_break(lab: Lab, place: Break) -> Text {
   "blocked at {lab.port_name(place.blocked_at)}, but allowed at {lab.port_name(place.allowed_at)}"
 }
 
-fn Entry.count_text(self) -> Text {
-  "{@island_count} island{if @island_count == 1 { "" } else { "s" }}"
-}
+fn Entry.count_text(self) -> Text { counted(@island_count, "island") }
 
 fn Entry.height(self) -> Int { entry_height + detail_height * max(@details.size - 1, 0) }
 

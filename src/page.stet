@@ -7,34 +7,51 @@ import ./idle { idle_devices }
 import ./lab { Lab }
 import ./legend
 import ./report { Report }
-import ./style { Figure, Font }
+import ./style { Figure, Font, counted }
 import ./view { View }
 
 const margin = 28
 const title_height = 36
 const line_height = 20
 
-// `trim` only affects the diagram. The report and the legend are always about the whole lab.
 pub fn svg(view: View, report: Report, trim: Bool) -> Text {
   proved require view.described.lab.has_sound_cabling()
 
-  lab = view.lab()
-  title = if view.described.title.is_empty() {
-    "Virtual networks"
-  } else {
-    view.described.title[..]
+  title = view.described.title
+  stack(
+    if title.is_empty() { "Virtual networks" } else { title[..] },
+    draw_figures(view, report, trim),
+  )
+}
+
+// Returns the figures from top to bottom. `trim` only affects the diagram: the report and the
+// legend speak of every device.
+fn draw_figures(view: View, report: Report, trim: Bool) -> List<Figure> {
+  proved require view.described.lab.has_sound_cabling()
+
+  var figures = List<Figure>()
+  if view.has_needs() { figures.push(draw_report(view.lab(), report)) }
+  if not view.hidden.is_empty() {
+    figures.push(draw_note("{counted(view.hidden.size, "network")} hidden", "hidden-count"))
+  }
+
+  left_out = if trim { idle_devices(view, report) } else { Set<Int>() }
+  if not left_out.is_empty() {
+    figures.push(draw_note("{counted(left_out.size, "device")} left out", "left-out-count"))
   }
 
   emphasis = Emphasis(view, report)
-  drawn = Excerpt(view, if trim { idle_devices(view, report) } else { Set() })
-  left_out_count = lab.devices.size - drawn.lab.devices.size
+  drawn = Excerpt(view, left_out)
   drawing = diagram.draw(drawn.lab, emphasis.for_excerpt(drawn), style.tag_width_in(view))
-  entries = legend.draw(view, emphasis, drawing.width)
-  var figures: List<Figure> = [drawing, legend.draw_key(view.has_needs()), entries]
-  if left_out_count > 0 { figures.insert(0, draw_left_out_count(left_out_count)) }
-  if not view.hidden.is_empty() { figures.insert(0, draw_hidden_count(view.hidden.size)) }
-  if view.has_needs() { figures.insert(0, draw_report(lab, report)) }
+  room = drawing.width
+  figures.push(drawing)
+  figures.push(legend.draw_key(view.has_needs()))
+  figures.push(legend.draw(view, emphasis, room))
+  figures
+}
 
+// Sets the figures one below another, under the title.
+fn stack(title: Str, figures: [Figure]) -> Text {
   var parts = List<Html>(), y = margin + title_height, widest = Font.title.width_of(title)
   for figure in figures {
     parts.push("<g transform=\"translate({margin} {y})\">\n{figure.markup}</g>\n")
@@ -60,13 +77,7 @@ fn draw_report(lab: Lab, report: Report) -> Figure {
   draw_lines(lines, if report.is_all_met() { "name report" } else { "name report alert" })
 }
 
-fn draw_hidden_count(count: Int) -> Figure {
-  draw_lines(["{count} network{if count == 1 { "" } else { "s" }} hidden"], "name hidden-count")
-}
-
-fn draw_left_out_count(count: Int) -> Figure {
-  draw_lines(["{count} device{if count == 1 { "" } else { "s" }} left out"], "name left-out-count")
-}
+fn draw_note(text: Str, class: Str) -> Figure { draw_lines([text], "name {class}") }
 
 fn draw_lines(lines: [Text], class: Str) -> Figure {
   var parts = List<Html>()

@@ -27,6 +27,11 @@ pub fn Font.width_of(self, text: Str) -> Int {
 
 pub fn Font.widest(self, texts: [Text]) -> Int { texts.map(text => @width_of(text)).max() else 0 }
 
+// As in "1 island" or "4000 islands". `Int.with_noun` would put a comma in the number.
+pub fn counted(count: Int, noun: Str) -> Text {
+  "{count} {noun}{if count == 1 { "" } else { "s" }}"
+}
+
 // These are dark enough for white lettering. None is red, which is kept for breaks.
 const first_colors: List<Text> = [
   "#1f6fd0", "#e07b00", "#169350", "#8a45c9", "#0099ad", "#d1429a", "#8a5a2b", "#7d9400",

@@ -32,3 +32,6 @@ test "no VLAN's color is red" {
 
 expect Font.name.width_of("交换机") == Font.name.width_of("switch")
 expect Font.name.width_of("\u{1b}[1msw") == Font.name.width_of("switch")
+
+expect [0, 1, 4000].map(count => counted(count, "island"))
+  == ["0 islands", "1 island", "4000 islands"]
