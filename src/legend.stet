@@ -3,6 +3,7 @@ import markup
 import unicode/wrapping
 import ./columns
 import ./emphasis { Emphasis }
+import ./geometry { Point }
 import ./islands { islands }
 import ./lab { Break, Lab }
 import ./style { Figure, Font, counted }
@@ -13,9 +14,8 @@ const detail_height = 16
 const detail_width = 640.0
 const swatch_overhang = 14
 const column_gap = 24
-const sample_width = 32
 
-data Entry { island_count: Int, details: List<Detail> }
+data Entry { network: Int, island_count: Int, details: List<Detail> }
 data Detail { text: Text, is_break: Bool = false, is_red: Bool = false }
 
 fn entry_for(lab: Lab, emphasis: Emphasis, network: Int) -> Entry {
@@ -49,7 +49,7 @@ fn entry_for(lab: Lab, emphasis: Emphasis, network: Int) -> Entry {
     details.push(Detail { text: describe_break(lab, place), is_break: true, is_red })
   }
 
-  Entry { island_count: found.size, details }
+  Entry { network, island_count: found.size, details }
 }
 
 fn describe_break(lab: Lab, place: Break) -> Text {
@@ -62,88 +62,68 @@ fn Entry.height(self) -> Int { entry_height + detail_height * max(@details.size 
 
 // Sets the entries in as many columns as fit in the width `room`, or in one if that's too narrow.
 pub fn draw(view: View, emphasis: Emphasis, room: Int) -> Figure {
-  lab = view.lab()
-  shown = view.shown_networks()
-  entries = shown.map(network => entry_for(lab, emphasis, network))
-  tag_width = style.tag_width_in(view)
-  swatch_width = tag_width + 2 * swatch_overhang
-  label_x = swatch_width + column_gap / 2
-  count_x =
-    label_x + Font.name.widest(shown.map(network => lab.networks[network].label)) + column_gap
-  detail_x = count_x + Font.name.widest(entries.map(entry => entry.count_text())) + column_gap
-  details = entries.flat_map(entry => entry.details.map(detail => detail.text))
-  width = detail_x + column_gap + Font.note.widest(details)
+  entries = view.shown_networks().map(network => entry_for(view.lab(), emphasis, network))
+  format = measure(view, entries)
+  corners = place(entries, format.width, room)
 
-  pitch = width + column_gap
-  slots = columns.balance(entries.map(entry => entry.height()), max((room + column_gap) / pitch, 1))
-
-  var parts = List<Html>(), right = width, bottom = 0
+  var parts = List<Html>(), right = format.width, bottom = 0
   for index, entry in entries {
-    network = lab.networks[shown[index]]
-    color = style.network_color(shown[index])
-    (left, top) = (slots[index].column * pitch, slots[index].top)
-    y = top + entry_height / 2
-    count_class = if entry.island_count > 1 { "name alert" } else { "name" }
-    parts.push("""
-      <g class="entry"><path class="rule" d="M{left} {top}H{left + width}"/>
-      <path class="strand" stroke="{color}" d="M{left} {y}H{left + swatch_width}"/>
-      {style.tag(network.id, color, left + swatch_width / 2, y, tag_width)}
-      <text class="name" x="{left + label_x}" y="{y + 5}">{network.label}</text>
-      <text class="{count_class}" x="{left + count_x}" y="{y + 5}">{entry.count_text()}</text>
-      {draw_details(entry.details, left + detail_x, y)}</g>
-
-      """)
-    right = left + width
-    bottom = max(bottom, top + entry.height())
+    corner = corners[index]
+    parts.push(draw_entry(view.lab(), entry, format, corner))
+    right = max(right, corner.x + format.width)
+    bottom = max(bottom, corner.y + entry.height())
   }
 
   Figure { markup: "{parts}", width: right, height: bottom }
 }
 
-table Symbol | meaning: Str {
-  whole      | "both ports allow it"
-  broken     | "blocked at the cross"
-  to_fix     | "blocked, and in a fix"
-  unneeded   | "blocked, but in no fix"
-  fork       | "joined in a device"
-  stub       | "port with no cable"
+// The sizes that all entries share, so that their parts line up. Each x is from an entry's left
+// edge.
+data Format {
+  tag_width: Int,
+  swatch_width: Int,
+  label_x: Int,
+  count_x: Int,
+  detail_x: Int,
+  width: Int,
 }
 
-fn Symbol.sample(self, x: Int, y: Int) -> Html {
-  color = "#566273"
-  line: Html = "<path class=\"strand\" stroke=\"{color}\" d=\"M{x} {y}h{sample_width}\"/>"
-  match self {
-    :whole => line
-    :broken | :to_fix | :unneeded => """
-      <path class="strand broken" stroke="{color}" d="M{x} {y}h{sample_width - 12}"/>{style.break_mark(x + sample_width - 4, y, self is not :unneeded)}
-      """
-    :fork => """
-      {line}<path class="strand" stroke="{color}" d="M{x + sample_width / 2} {y}v10"/>{style.fork(x + sample_width / 2, y, color)}
-      """
-    :stub => """
-      <path class="strand stub" stroke="{color}" d="M{x + 12} {y}H{x + sample_width - 2}"/><rect class="socket" x="{x}" y="{y - 7}" width="14" height="14" rx="4"/>
-      """
-  }
+fn measure(view: View, entries: [Entry]) -> Format {
+  labels = entries.map(entry => view.lab().networks[entry.network].label)
+  counts = entries.map(entry => entry.count_text())
+  details = entries.flat_map(entry => entry.details.map(detail => detail.text))
+
+  tag_width = style.tag_width_in(view)
+  swatch_width = tag_width + 2 * swatch_overhang
+  label_x = swatch_width + column_gap / 2
+  count_x = label_x + Font.name.widest(labels) + column_gap
+  detail_x = count_x + Font.name.widest(counts) + column_gap
+  width = detail_x + column_gap + Font.note.widest(details)
+  Format { tag_width, swatch_width, label_x, count_x, detail_x, width }
 }
 
-// Draws one row that says what each kind of line means.
-pub fn draw_key(has_needs: Bool) -> Figure {
-  symbols: List<Symbol> = if has_needs {
-    [:whole, :to_fix, :unneeded, :fork, :stub]
-  } else {
-    [:whole, :broken, :fork, :stub]
-  }
+// Returns the top left corner of each entry.
+fn place(entries: [Entry], entry_width: Int, room: Int) -> List<Point> {
+  pitch = entry_width + column_gap
+  slots = columns.balance(entries.map(entry => entry.height()), max((room + column_gap) / pitch, 1))
+  slots.map(slot => Point { x: slot.column * pitch, y: slot.top })
+}
 
-  var parts = List<Html>(), x = 0
-  y = detail_height / 2
-  for symbol in symbols {
-    text_x = x + sample_width + 8
-    parts.push(symbol.sample(x, y))
-    parts.push("<text class=\"note\" x=\"{text_x}\" y=\"{y + 4}\">{symbol.meaning}</text>\n")
-    x = text_x + Font.note.width_of(symbol.meaning) + column_gap
-  }
+fn draw_entry(lab: Lab, entry: Entry, format: Format, corner: Point) -> Html {
+  network = lab.networks[entry.network]
+  color = style.network_color(entry.network)
+  (left, y) = (corner.x, corner.y + entry_height / 2)
+  count_class = if entry.island_count > 1 { "name alert" } else { "name" }
 
-  Figure { markup: "{parts}", width: x - column_gap, height: detail_height }
+  """
+    <g class="entry"><path class="rule" d="M{corner}H{left + format.width}"/>
+    <path class="strand" stroke="{color}" d="M{left} {y}H{left + format.swatch_width}"/>
+    {style.tag(network.id, color, left + format.swatch_width / 2, y, format.tag_width)}
+    <text class="name" x="{left + format.label_x}" y="{y + 5}">{network.label}</text>
+    <text class="{count_class}" x="{left + format.count_x}" y="{y + 5}">{entry.count_text()}</text>
+    {draw_details(entry.details, left + format.detail_x, y)}</g>
+
+    """
 }
 
 fn draw_details(details: [Detail], left: Int, first_y: Int) -> List<Html> {

@@ -4,6 +4,7 @@ import ./diagram
 import ./emphasis { Emphasis }
 import ./excerpt { Excerpt }
 import ./idle { idle_devices }
+import ./key
 import ./lab { Lab }
 import ./legend
 import ./report { Report }
@@ -45,7 +46,7 @@ fn draw_figures(view: View, report: Report, trim: Bool) -> List<Figure> {
   drawing = diagram.draw(drawn.lab, emphasis.for_excerpt(drawn), style.tag_width_in(view))
   room = drawing.width
   figures.push(drawing)
-  figures.push(legend.draw_key(view.has_needs()))
+  figures.push(key.draw(view.has_needs()))
   figures.push(legend.draw(view, emphasis, room))
   figures
 }
