@@ -56,11 +56,7 @@ The picture:
 - Ports are arranged to suit their cables, and not in the order of their names.
 - Networks that exactly the same ports allow lie side by side in every cable.
 - Keeping strands together comes before removing a crossing.
-- A network's islands are made of every device that has a port that allows it, cabled or not. So a
-  device that's cut off is an island of its own, and a network that no port allows has 0 islands.
-- Colors and legend entries follow the order in which the networks are declared. Red is only for
-  trouble. Past about 30 networks the colors grow alike, and after 200 they repeat, so that only
-  the tags tell networks apart.
+- Colors and legend entries follow the order in which the networks are declared. Red is only for trouble.
 - A port's label lists every ID that a fix would allow there, however many. Its red breaks and its
   gray ones get a warning each, as in "blocks 105; allow 105; also blocks 18 networks".
 - If the lab has needs and `--only` hides them all, the breaks are gray.
