@@ -146,7 +146,6 @@ pub fn islands(lab: Lab, network: Int) -> List<List<Int>> {
 
   starts = devices.filter(device => is_member[device] and firsts[device] == device)
   found = starts.map(first => devices.filter(device => firsts[device] == first))
-  prove devices.all_distinct(device => device)
 
   // The prover only finds this by itself after a long search.
   prove every island in found { island.all_distinct(device => device) }

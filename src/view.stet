@@ -16,9 +16,7 @@ pub fn View.shows(self, network: Int) -> Bool { not @hidden.has(network) }
 pub fn View.shows_any(self, networks: Set<Int>) -> Bool {
   claim result == any network in networks { not @hidden.has(network) }
 
-  prove if @hidden.has_all(networks) { networks.size <= @hidden.size } by {
-    pigeonhole(networks.keys(), network => network, @hidden.keys())
-  }
+  prove if @hidden.has_all(networks) { networks.size <= @hidden.size }
 
   // The sizes spare a search through thousands of networks on a port that allows them all.
   networks.size > @hidden.size or not @hidden.has_all(networks)
