@@ -52,9 +52,9 @@ fn draw_figures(view: View, report: Report, trim: Bool) -> List<Figure> {
 }
 
 // Sets the figures one below another, under the title.
-fn stack(title: Str, figures: [Figure]) -> Text {
+fn stack(title: Str, take figures: List<Figure>) -> Text {
   var parts = List<Html>(), y = margin + title_height, widest = Font.title.width_of(title)
-  for figure in figures {
+  for figure in take figures {
     parts.push("<g transform=\"translate({margin} {y})\">\n{figure.markup}</g>\n")
     y += figure.height + margin
     widest = max(widest, figure.width)
